@@ -1,0 +1,54 @@
+// What's on one page, and how the page is divided among it.
+import json { Json }
+import ./division { Cut, Seam, Share, whole }
+import ./rect { Rect }
+import ./setup { Setup }
+
+// The planner's work triples with each item, and a page with more than this isn't tidy anyway.
+pub const max_items = 9
+
+pub type CaptionStyle = title | note
+pub data Caption { text: Text, style: CaptionStyle = :note }
+pub type Content = picture(id: Int) | caption(Caption)
+
+// A picture that's used twice is two items, each with its own id.
+pub data Item { key id: Int, content: Content }
+
+// The items go in the division's cells, in order. The cells make a block in the middle of the page,
+// which takes `width` and `height` of the printable area.
+pub data Layout {
+  items: List<Item> = [],
+  cuts: List<Cut> = [],
+  width: Share = whole,
+  height: Share = whole,
+} where items.size <= max_items and cuts.size == max(items.size - 1, 0)
+
+pub Layout is Json
+
+pub fn Layout.block(self, setup: Setup) -> Rect {
+  claim setup.printable().contains(result)
+
+  area = setup.printable()
+  area.centered(area.width * @width / whole, area.height * @height / whole)
+}
+
+pub fn Layout.cells(self, setup: Setup) -> List<Rect> {
+  claim result.size == @items.size
+  claim every cell in result { setup.printable().contains(cell) }
+  claim every later in 0..result.size {
+    every earlier in 0..later { division.comes_before(result[earlier], result[later]) }
+  }
+
+  if @items.is_empty() { return [] }
+  division.cells(@cuts, @block(setup), setup.gap())
+}
+
+pub fn Layout.seams(self, setup: Setup) -> List<Seam> {
+  division.seams(@cuts, @block(setup), setup.gap())
+}
+
+test "a block that doesn't fill the page is centered on it" {
+  layout = Layout { items: [Item { id: 1, content: :picture(1) }], height: 5000 }
+  expect layout.cells(Setup { paper: :small_square, margin_mm: 5 })
+    == [Rect { x: 5_000_000, y: 55_000_000, width: 200_000_000, height: 100_000_000 }]
+}

@@ -1,0 +1,42 @@
+// The choices that apply to every page of an album.
+import json { Json }
+import ./rect { Length, Rect, millimeter }
+
+pub table Paper | label: Str           | width_mm: Int | height_mm: Int {
+  small_square  | "Square, 21 × 21 cm" | 210           | 210
+  large_square  | "Square, 30 × 30 cm" | 300           | 300
+  a5_landscape  | "A5 landscape"       | 210           | 148
+  a4_landscape  | "A4 landscape"       | 297           | 210
+  a4_portrait   | "A4 portrait"        | 210           | 297
+  a3_landscape  | "A3 landscape"       | 420           | 297
+}
+
+pub Paper is Json
+
+pub type Dpi = u16 where 72 <= it <= 1200, "Enter a whole number from 72 to 1,200."
+pub type Margin = Int where 5 <= it <= 30
+pub type Gap = Int where 0 <= it <= 10
+
+pub data Setup {
+  paper: Paper = :a4_landscape,
+  dpi: Dpi = 300,
+  margin_mm: Margin = 14,
+  gap_mm: Gap = 4,
+}
+
+pub Setup is Json
+
+pub fn Paper.bounds(self) -> Rect {
+  Rect { x: 0, y: 0, width: @width_mm * millimeter, height: @height_mm * millimeter }
+}
+
+// The part of the paper that's inside the margins.
+pub fn Setup.printable(self) -> Rect {
+  claim @paper.bounds().contains(result)
+
+  paper = @paper.bounds()
+  margin = @margin_mm * millimeter
+  Rect { x: margin, y: margin, width: paper.width - 2 * margin, height: paper.height - 2 * margin }
+}
+
+pub fn Setup.gap(self) -> Length { @gap_mm * millimeter }
