@@ -1,0 +1,88 @@
+// What makes one arrangement better than another. Each fault has a cost, and less is better.
+import ./lettering { Wording }
+import ./picture { Picture }
+import ./placement { place }
+import ./rect { Rect, in_mm, millimeter }
+import ./setup { Setup }
+
+// A favorite should get this many times the room of another picture.
+const favorite_weight = 2.6
+
+// This outweighs every matter of taste.
+const unacceptable = 20.0
+
+const shortest_side = 12 * millimeter
+
+// An item of a page, with all that's needed to judge its cell.
+pub type Piece = picture(Picture) | caption(Wording)
+
+// The part of the page that each piece deserves. They add up to 1.
+pub fn fair_shares(pieces: [Piece], setup: Setup) -> List<F64> {
+  area = setup.printable()
+  usual_cell = in_mm(area.width) * in_mm(area.height) / F64(pieces.size)
+  weights = pieces.map(piece => match piece {
+    :picture(picture) => if picture.is_favorite { favorite_weight } else { 1.0 }
+    :caption(wording) => (3.0 * wording.area() / usual_cell).clamp(0.35, 1.2)
+  })
+
+  total = weights.sum()
+  weights.map(weight => weight / total)
+}
+
+// How badly a cell's shape and size suit a piece.
+pub fn misfit(piece: Piece, cell: Rect, setup: Setup) -> F64 {
+  sliver = if min(cell.width, cell.height) < shortest_side { unacceptable } else { 0.0 }
+  match piece {
+    :picture(picture) => sliver + picture_misfit(picture, cell, setup)
+    :caption(wording) => sliver + caption_misfit(wording, cell)
+  }
+}
+
+// Loss is squared, since trimming a little from each picture beats taking a lot from one.
+fn picture_misfit(picture: Picture, cell: Rect, setup: Setup) -> F64 {
+  placed = place(picture, cell)
+  loss = placed.loss()
+  blank = 1.0 - placed.frame.area() / max(cell.area(), 1.0)
+  shortfall = 1.0 - F64(placed.dpi()) / F64(setup.dpi)
+  coarseness = if placed.is_below(setup.dpi) { 0.1 + 0.4 * shortfall } else { 0.0 }
+  4.0 * loss * loss + 0.5 * loss + 3.0 * blank + coarseness
+}
+
+fn caption_misfit(wording: Wording, cell: Rect) -> F64 {
+  shrinkage = wording.shrinkage(cell) else return unacceptable
+  tallness = F64(cell.height) / F64(max(cell.width, 1))
+  0.8 * shrinkage + 0.06 * min(tallness, 10.0)
+}
+
+// The cost of a whole page, whose cells lie in `block`.
+pub fn cost(pieces: [Piece], cells: [Rect], block: Rect, setup: Setup) -> F64 {
+  shares = fair_shares(pieces, setup)
+  covered = max(cells.sum(cell => cell.area()), 1.0)
+  var total = 0.0
+  for index, piece in pieces {
+    unfairness = (max(cells[index].area(), 1.0) / covered / shares[index]).ln()
+    total += misfit(piece, cells[index], setup) + 0.3 * unfairness * unfairness
+  }
+
+  // Pages look tidiest when they all reach the margins, so any shortfall has a price.
+  unused = 1.0 - block.area() / setup.printable().area()
+  emptiness = if unused > 0.0 { 0.03 + 0.4 * unused + 0.5 * unused * unused } else { 0.0 }
+  slight = if favorites_lead(pieces, cells) { 0.0 } else { unacceptable }
+  total / F64(pieces.size) + emptiness + slight
+}
+
+// Whether every favorite is printed plainly larger than every other picture.
+pub fn favorites_lead(pieces: [Piece], cells: [Rect]) -> Bool {
+  var favorites = List<F64>(), largest_other = 0.0
+  for index, piece in pieces {
+    :picture(picture) = piece else continue
+    area = place(picture, cells[index]).frame.area()
+    if picture.is_favorite {
+      favorites.push(area)
+    } else {
+      largest_other = max(largest_other, area)
+    }
+  }
+
+  favorites.all(area => area >= 1.2 * largest_other)
+}
