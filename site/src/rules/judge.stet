@@ -38,14 +38,16 @@ pub fn misfit(piece: Piece, cell: Rect, setup: Setup) -> F64 {
   }
 }
 
-// Loss is squared, since trimming a little from each picture beats taking a lot from one.
+// This curves upward, since trimming a little from each picture beats taking a lot from one. It's
+// rounded off at zero, because tuning moves one cut at a time, and would stick at a sharp corner.
+fn crop_cost(loss: F64) -> F64 { loss * loss * (3.0 + 0.8 / (loss + 0.02)) }
+
 fn picture_misfit(picture: Picture, cell: Rect, setup: Setup) -> F64 {
   placed = place(picture, cell)
-  loss = placed.loss()
   blank = 1.0 - placed.frame.area() / max(cell.area(), 1.0)
   shortfall = 1.0 - F64(placed.dpi()) / F64(setup.dpi)
-  coarseness = if placed.is_below(setup.dpi) { 0.1 + 0.4 * shortfall } else { 0.0 }
-  4.0 * loss * loss + 0.5 * loss + 3.0 * blank + coarseness
+  coarseness = if placed.is_below(setup.dpi) { 0.25 + 0.4 * shortfall } else { 0.0 }
+  crop_cost(placed.loss()) + 3.0 * blank + coarseness
 }
 
 fn caption_misfit(wording: Wording, cell: Rect) -> F64 {
@@ -66,7 +68,7 @@ pub fn cost(pieces: [Piece], cells: [Rect], block: Rect, setup: Setup) -> F64 {
 
   // Pages look tidiest when they all reach the margins, so any shortfall has a price.
   unused = 1.0 - block.area() / setup.printable().area()
-  emptiness = if unused > 0.0 { 0.03 + 0.4 * unused + 0.5 * unused * unused } else { 0.0 }
+  emptiness = if unused > 0.0 { 0.05 + 0.45 * unused + 0.4 * unused * unused } else { 0.0 }
   slight = if favorites_lead(pieces, cells) { 0.0 } else { unacceptable }
   total / F64(pieces.size) + emptiness + slight
 }

@@ -1,0 +1,132 @@
+// Offers arrangements for a page. The search sketches divisions, and each is then tuned.
+import ./division { Share, whole }
+import ./judge { Piece }
+import ./layout { Item, Layout, max_items }
+import ./rect { Rect, millimeter }
+import ./search { Sketch }
+import ./setup { Setup }
+
+const max_offers = 6
+const sketches_to_tune = 12
+const tuning_steps: List<Int> = [1200, 400, 120, 40]
+const least_share = 500
+
+// Two arrangements look the same if the sides of their cells differ by less than this.
+const unnoticed = 12 * millimeter
+
+// All that the planner needs to know about a page. `pieces[i]` describes `items[i]`.
+pub data Brief { items: List<Item>, pieces: List<Piece>, setup: Setup }
+  where items.size == pieces.size and items.size <= max_items
+
+// A layout that's being tuned, with its pieces in the order of its cells.
+type Trial { layout: Layout, pieces: List<Piece>, cost: F64 }
+
+type Dial = cut(Int) | width | height | size
+
+// The best arrangements that were found, with the best first.
+pub fn offers(brief: Brief) -> List<Layout> {
+  claim every offer in result { is_permutation(offer.items, brief.items) }
+
+  if brief.items.is_empty() { return [] }
+  var found = List<Layout>()
+  for layout in best_layouts(brief) {
+    // The search only gets to choose the order, so it can't lose an item or repeat one.
+    items = brief.items.sorted_by(item => layout.items.find(item) else panic("it has every item"))
+    found.push(Layout { ..layout, items })
+  }
+
+  found
+}
+
+fn best_layouts(brief: Brief) -> List<Layout> {
+  setup = brief.setup
+  var trials = List<Trial>()
+  for sketch in search.sketches(brief.pieces, setup, sketches_to_tune) {
+    cuts = List.filled_by(sketch.cuts.size, index => Dial.cut(index))
+    filled = Trial(sketch, brief).tuned(cuts, setup)
+    roomy = filled.tuned([Dial.width, Dial.height, Dial.size] + cuts, setup)
+    trials.extend([filled, roomy])
+  }
+
+  fair = trials.filter(trial => judge.favorites_lead(trial.pieces, trial.layout.cells(setup)))
+  if not fair.is_empty() { trials = fair }
+  trials.sort_with((a, b) => a.cost < b.cost)
+  varied(trials, setup)
+}
+
+// Leaves out what looks like an earlier arrangement, and what's far worse than the best.
+fn varied(ranked: [Trial], setup: Setup) -> List<Layout> {
+  var layouts = List<Layout>()
+  for trial in ranked {
+    if layouts.size == max_offers or trial.cost > ranked[0].cost + 1.0 { break }
+    cells = trial.layout.cells(setup)
+    if not layouts.any(other => look_alike(cells, other.cells(setup))) {
+      layouts.push(trial.layout)
+    }
+  }
+
+  layouts
+}
+
+fn look_alike(cells: [Rect], others: [Rect]) -> Bool {
+  cells.all(cell => others.any(other => are_one_size(cell, other)))
+}
+
+fn are_one_size(a: Rect, b: Rect) -> Bool {
+  (a.width - b.width).abs() < unnoticed and (a.height - b.height).abs() < unnoticed
+}
+
+fn Trial.new(sketch: Sketch, brief: Brief) -> Trial {
+  layout = Layout { items: sketch.order.map(index => brief.items[index]), cuts: sketch.cuts }
+  pieces = sketch.order.map(index => brief.pieces[index])
+  cost = cost_of(layout, pieces, brief.setup)
+  Trial { layout, pieces, cost }
+}
+
+fn cost_of(layout: Layout, pieces: [Piece], setup: Setup) -> F64 {
+  judge.cost(pieces, layout.cells(setup), layout.block(setup), setup)
+}
+
+// Turns the dials for as long as that helps, in smaller and smaller steps.
+fn Trial.tuned(self, dials: [Dial], setup: Setup) -> Trial {
+  var trial = self
+  for step in tuning_steps {
+    loop {
+      before = trial.cost
+      for dial in dials {
+        _ = trial.improve(dial, -step, setup) or trial.improve(dial, step, setup)
+      }
+
+      if trial.cost == before { break }
+    }
+  }
+
+  trial
+}
+
+fn Trial.improve(edit self, dial: Dial, step: Int, setup: Setup) -> Bool {
+  layout = turned(@layout, dial, step)
+  cost = cost_of(layout, @pieces, setup)
+  if cost > @cost - 0.0001 { return false }
+  @layout = layout
+  @cost = cost
+  true
+}
+
+fn turned(take layout: Layout, dial: Dial, step: Int) -> Layout {
+  if dial is :cut(index) {
+    layout.cuts[index].share = nudged(layout.cuts[index].share, step)
+  }
+
+  if dial is :width | :size { layout.width = (layout.width + step).clamp(whole / 5, whole) }
+  if dial is :height | :size {
+    layout.height = (layout.height + step).clamp(whole / 5, whole)
+  }
+
+  layout
+}
+
+// Moves a cut, but never so far that a part vanishes.
+pub fn nudged(share: Share, step: Int) -> Share {
+  (share + step).clamp(least_share, whole - least_share)
+}
