@@ -1,0 +1,103 @@
+// The whole document: a family's pictures, and the pages that they're on.
+import json { Json }
+import unicode
+import ./judge { Piece }
+import ./layout { Content, Item, Layout, max_items }
+import ./lettering { Wording }
+import ./picture { Picture }
+import ./planner { Brief }
+import ./setup { Setup }
+
+// The planner leaves a page that's arranged by hand alone, until an item joins it or leaves it.
+pub data Page { key id: Int, layout: Layout = Layout {}, is_by_hand: Bool = false }
+
+// Pictures, pages and items all take their ids from `next_id`.
+pub data Album {
+  title: Text = "Our album",
+  setup: Setup = Setup {},
+  pictures: List<Picture>,
+  pages: List<Page>,
+  next_id: Int,
+}
+
+pub Album is Json
+
+pub fn Album.new() -> Album { Album { pictures: [], pages: [Page { id: 0 }], next_id: 1 } }
+
+pub fn Page.is_full(self) -> Bool { @layout.items.size == max_items }
+
+pub fn Album.picture(self, id: Int) -> Picture? {
+  @pictures.first_where(picture => picture.id == id)
+}
+
+pub fn Album.page_index(self, id: Int) -> Int? { @pages.find_where(page => page.id == id) }
+
+// The index of the page that an item is on, and its index on that page.
+pub fn Album.locate(self, item_id: Int) -> (Int, Int)? {
+  for page_index, page in @pages {
+    if page.layout.items.find_where(item => item.id == item_id) is some(index) {
+      return (page_index, index)
+    }
+  }
+
+  none
+}
+
+pub fn Album.uses(self, picture_id: Int) -> Int {
+  @pages.sum(page => page.layout.items.count(item => item.content == :picture(picture_id)))
+}
+
+// The number of the page for each use of a picture.
+pub fn Album.pages_with(self, picture_id: Int) -> List<Int> {
+  var numbers = List<Int>()
+  for index, page in @pages {
+    for item in page.layout.items {
+      if item.content == :picture(picture_id) { numbers.push(index + 1) }
+    }
+  }
+
+  numbers
+}
+
+pub fn Album.unplaced(self) -> List<Picture> { @pictures.filter(picture => @uses(picture.id) == 0) }
+
+// The printer finds a picture by its name, so no two may share one. That also stops a picture
+// that's listed twice from being used twice without a flag.
+pub fn Album.picture_named(self, name: Str) -> Picture? {
+  key = unicode.name_key(name)
+  @pictures.first_where(picture => unicode.name_key(picture.name) == key)
+}
+
+// The items are put in a fixed order, so that the offers don't change when one of them is chosen.
+pub fn Album.brief(self, unordered: [Item]) -> Brief {
+  items = unordered.sorted_by(item => (reading_rank(item.content), item.id))
+  pieces = items.map(item => match item.content {
+    :picture(id) => Piece.picture(@picture(id) else panic("a placed picture is always listed"))
+    :caption(caption) => Piece.caption(Wording(caption))
+  })
+
+  Brief { items, pieces, setup: @setup }
+}
+
+// A title goes before the pictures, and a note after them.
+fn reading_rank(content: Content) -> Int {
+  :caption(caption) = content else return 1
+  if caption.style == :title { 0 } else { 2 }
+}
+
+// What every change keeps true, and what a saved album is checked for when it's read.
+pub fn Album.is_sound(self) -> Bool {
+  items = @pages.flat_map(page => page.layout.items)
+  ids = @pictures.map(picture => picture.id)
+    + @pages.map(page => page.id)
+    + items.map(item => item.id)
+  names = Set.of(@pictures.map(picture => unicode.name_key(picture.name)))
+  has_own_ids = Set.of(ids).size == ids.size and ids.all(id => 0 <= id < @next_id < 1 << 48)
+  lists_all = not items.any(item => item.content is :picture(id) and @picture(id) is none)
+  has_own_ids and lists_all and names.size == @pictures.size and not @pages.is_empty()
+}
+
+pub fn read_album(text: Str) -> Album? {
+  album = try json.try_decode<Album>(text)
+  if album.is_sound() { album } else { none }
+}
