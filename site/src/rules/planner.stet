@@ -3,7 +3,7 @@ import ./division { Share, whole }
 import ./judge { Piece }
 import ./layout { Item, Layout, max_items }
 import ./rect { Rect, millimeter }
-import ./search { Sketch }
+import ./search
 import ./setup { Setup }
 
 const max_offers = 6
@@ -31,7 +31,7 @@ pub fn offers(brief: Brief) -> List<Layout> {
   var found = List<Layout>()
   for layout in best_layouts(brief) {
     // The search only gets to choose the order, so it can't lose an item or repeat one.
-    items = brief.items.sorted_by(item => layout.items.find(item) else panic("it has every item"))
+    items = brief.items.sorted_by(item => index_of(item, layout.items))
     found.push(Layout { ..layout, items })
   }
 
@@ -42,8 +42,12 @@ fn best_layouts(brief: Brief) -> List<Layout> {
   setup = brief.setup
   var trials = List<Trial>()
   for sketch in search.sketches(brief.pieces, setup, sketches_to_tune) {
-    cuts = List.filled_by(sketch.cuts.size, index => Dial.cut(index))
-    filled = Trial(sketch, brief).tuned(cuts, setup)
+    rough = Trial(
+      Layout { items: sketch.order.map(index => brief.items[index]), cuts: sketch.cuts },
+      brief,
+    )
+    cuts = cut_dials(rough.layout)
+    filled = rough.tuned(cuts, setup)
     roomy = filled.tuned([Dial.width, Dial.height, Dial.size] + cuts, setup)
     trials.extend([filled, roomy])
   }
@@ -76,11 +80,14 @@ fn are_one_size(a: Rect, b: Rect) -> Bool {
   (a.width - b.width).abs() < unnoticed and (a.height - b.height).abs() < unnoticed
 }
 
-fn Trial.new(sketch: Sketch, brief: Brief) -> Trial {
-  layout = Layout { items: sketch.order.map(index => brief.items[index]), cuts: sketch.cuts }
-  pieces = sketch.order.map(index => brief.pieces[index])
+fn Trial.new(layout: Layout, brief: Brief) -> Trial {
+  pieces = layout.items.map(item => brief.pieces[index_of(item, brief.items)])
   cost = cost_of(layout, pieces, brief.setup)
   Trial { layout, pieces, cost }
+}
+
+fn index_of(item: Item, items: [Item]) -> Int {
+  items.find(item) else panic("a layout and its brief have the same items")
 }
 
 fn cost_of(layout: Layout, pieces: [Piece], setup: Setup) -> F64 {
@@ -129,4 +136,23 @@ fn turned(take layout: Layout, dial: Dial, step: Int) -> Layout {
 // Moves a cut, but never so far that a part vanishes.
 pub fn nudged(share: Share, step: Int) -> Share {
   (share + step).clamp(least_share, whole - least_share)
+}
+
+// Two items trade cells. The cuts stay where they are, unless the cells suit them much worse.
+pub fn swapped(layout: Layout, first: Int, second: Int, brief: Brief) -> Layout {
+  var traded = layout
+  traded.items.swap(first, second)
+  (before, after) = (Trial(layout, brief), Trial(traded, brief))
+  if after.misfit(brief.setup) < before.misfit(brief.setup) + 0.15 { return after.layout }
+  after.tuned(cut_dials(layout), brief.setup).layout
+}
+
+fn Trial.misfit(self, setup: Setup) -> F64 {
+  var total = 0.0
+  for index, cell in @layout.cells(setup) { total += judge.misfit(@pieces[index], cell, setup) }
+  total
+}
+
+fn cut_dials(layout: Layout) -> List<Dial> {
+  List.filled_by(layout.cuts.size, index => Dial.cut(index))
 }

@@ -1,0 +1,209 @@
+// Everything that can be done to an album.
+import ./album { Album, Page }
+import ./layout { Caption, Content, Item, Layout }
+import ./picture { Picture }
+import ./planner
+import ./setup { Setup }
+
+// Pages that are filled automatically take turns at holding this many pictures, for variety.
+const page_rhythm: List<Int> = [3, 5, 4]
+
+pub type Destination = page(id: Int) | new_page
+
+pub type Change =
+  | add_pictures(List<Picture>)
+  | update_picture(Picture)
+  | remove_picture(id: Int)
+  | add_item(content: Content, to: Destination)
+  | move_item(id: Int, to: Destination)
+  | swap_items(id: Int, other_id: Int)
+  | rewrite_caption(id: Int, caption: Caption)
+  | remove_item(id: Int)
+  | arrange(page_id: Int, layout: Layout)
+  | replan(page_id: Int)
+  | add_page
+  | move_page(id: Int, to_index: Size)
+  | remove_page(id: Int)
+  | place_the_rest
+  | set_up(Setup)
+  | retitle(Text)
+
+pub type Refusal = page_is_full | name_is_taken(Text) | is_gone
+
+// Returns the album as it is after a change, with any page that the change affects planned again.
+pub fn changed(before: Album, change: Change) -> Album fails Refusal {
+  var album = before
+  match change {
+    :add_pictures(pictures) => for picture in pictures { add_picture(edit album, picture) }
+    :update_picture(picture) => update_picture(edit album, picture)
+    :remove_picture(id) => remove_picture(edit album, id)
+    :add_item(content, to) => add_item(edit album, content, to)
+    :move_item(id, to) => move_item(edit album, id, to)
+    :swap_items(id, other_id) => swap_items(edit album, id, other_id)
+    :rewrite_caption(id, caption) => rewrite_caption(edit album, id, caption)
+    :remove_item(id) => remove_items(edit album, item => item.id == id)
+    :arrange(page_id, layout) => arrange(edit album, find_page(album, page_id), layout)
+    :replan(page_id) => plan_again(edit album, find_page(album, page_id))
+    :add_page => _ = add_page(edit album)
+    :move_page(id, to_index) => move_page(edit album, id, to_index)
+    :remove_page(id) => remove_page(edit album, id)
+    :place_the_rest => place_the_rest(edit album)
+    :set_up(setup) => album.setup = setup
+    :retitle(title) => album.title = title
+  }
+
+  if change is :update_picture(_) | :rewrite_caption(_, _) | :set_up(_) {
+    refresh(edit album, before)
+  }
+
+  album
+}
+
+// Plans each page whose brief has changed, unless it was arranged by hand.
+fn refresh(edit album: Album, before: Album) {
+  for index, page in before.pages {
+    is_same = album.brief(album.pages[index].layout.items) == before.brief(page.layout.items)
+    if not is_same and not page.is_by_hand { plan_again(edit album, index) }
+  }
+}
+
+fn plan(edit album: Album, index: Int, items: [Item]) {
+  offers = planner.offers(album.brief(items))
+  album.pages[index].layout = offers.first() else Layout {}
+  album.pages[index].is_by_hand = false
+}
+
+fn plan_again(edit album: Album, index: Int) {
+  plan(edit album, index, copy album.pages[index].layout.items)
+}
+
+fn take_id(edit album: Album) -> Int {
+  album.next_id += 1
+  album.next_id - 1
+}
+
+fn find_page(album: Album, id: Int) -> Int { album.page_index(id) else fail Refusal.is_gone }
+
+fn find_item(album: Album, id: Int) -> (Int, Int) { album.locate(id) else fail Refusal.is_gone }
+
+fn add_picture(edit album: Album, picture: Picture) {
+  if album.picture_named(picture.name) is some(other) { fail Refusal.name_is_taken(other.name) }
+  id = take_id(edit album)
+  album.pictures.push(Picture { ..picture, id })
+}
+
+fn update_picture(edit album: Album, picture: Picture) {
+  if album.picture_named(picture.name) is some(other) and other.id != picture.id {
+    fail Refusal.name_is_taken(other.name)
+  }
+
+  index = album.pictures.find_where(listed => listed.id == picture.id) else fail Refusal.is_gone
+  album.pictures[index] = picture
+}
+
+fn remove_picture(edit album: Album, id: Int) {
+  remove_items(edit album, item => item.content == :picture(id))
+  album.pictures.retain(picture => picture.id != id)
+}
+
+fn remove_items(edit album: Album, should_go: fn(Item) -> Bool) {
+  for index in 0..album.pages.size {
+    kept = album.pages[index].layout.items.filter(item => not should_go(item))
+    if kept.size < album.pages[index].layout.items.size { plan(edit album, index, kept) }
+  }
+}
+
+fn add_item(edit album: Album, content: Content, to: Destination) {
+  if content is :picture(id) and album.picture(id) is none { fail Refusal.is_gone }
+  item = Item { id: take_id(edit album), content }
+  put_item(edit album, item, to)
+}
+
+fn put_item(edit album: Album, item: Item, to: Destination) {
+  index = match to {
+    :page(id) => find_page(album, id)
+    :new_page => add_page(edit album)
+  }
+
+  if album.pages[index].is_full() { fail Refusal.page_is_full }
+  plan(edit album, index, album.pages[index].layout.items + [item])
+}
+
+fn move_item(edit album: Album, id: Int, to: Destination) {
+  (page, index) = find_item(album, id)
+  if to == :page(album.pages[page].id) { return }
+  item = album.pages[page].layout.items[index]
+  remove_items(edit album, other => other.id == id)
+  put_item(edit album, item, to)
+}
+
+fn swap_items(edit album: Album, id: Int, other_id: Int) {
+  (page, index) = find_item(album, id)
+  (other_page, other_index) = find_item(album, other_id)
+  if other_page != page { fail Refusal.is_gone }
+  if index == other_index { return }
+  layout = album.pages[page].layout
+  arrange(edit album, page, planner.swapped(layout, index, other_index, album.brief(layout.items)))
+}
+
+fn rewrite_caption(edit album: Album, id: Int, caption: Caption) {
+  (page, index) = find_item(album, id)
+  album.pages[page].layout.items[index].content = :caption(caption)
+}
+
+// A layout that was made before the page's items last changed is refused.
+fn arrange(edit album: Album, index: Int, layout: Layout) {
+  edit page = album.pages[index]
+  if layout.items.sorted_by(item => item.id) != page.layout.items.sorted_by(item => item.id) {
+    fail Refusal.is_gone
+  }
+
+  page.layout = layout
+  page.is_by_hand = true
+}
+
+// Returns the new page's index.
+fn add_page(edit album: Album) -> Int {
+  id = take_id(edit album)
+  album.pages.push(Page { id })
+  album.pages.size - 1
+}
+
+fn move_page(edit album: Album, id: Int, to_index: Size) {
+  page = album.pages.remove(find_page(album, id))
+  album.pages.insert(min(to_index, album.pages.size), page)
+}
+
+fn remove_page(edit album: Album, id: Int) {
+  album.pages.retain(page => page.id != id)
+  if album.pages.is_empty() { _ = add_page(edit album) }
+}
+
+// Empty pages are filled before any are added.
+fn place_the_rest(edit album: Album) {
+  for group in page_groups(album.unplaced()) {
+    index = album.pages.find_where(page => page.layout.items.is_empty()) else add_page(edit album)
+    var items = List<Item>()
+    for picture in group {
+      items.push(Item { id: take_id(edit album), content: :picture(picture.id) })
+    }
+
+    plan(edit album, index, items)
+  }
+}
+
+// The pictures stay in order, and no favorite has to share its page with another.
+fn page_groups(pictures: [Picture]) -> List<List<Picture>> {
+  var groups = List<List<Picture>>(), group = List<Picture>()
+  for picture in pictures {
+    has_rival = picture.is_favorite and group.any(other => other.is_favorite)
+    if has_rival or group.size == page_rhythm[groups.size % page_rhythm.size] {
+      groups.push(replace(edit group, []))
+    }
+
+    group.push(picture)
+  }
+
+  if not group.is_empty() { groups.push(group) }
+  groups
+}
