@@ -1,0 +1,96 @@
+// A page as it will be printed, with its flags. The editor, the proofs and the crop list are all
+// made from these.
+import ./album { Album, Page }
+import ./layout { Item }
+import ./lettering { Lettering, Wording }
+import ./placement { Placement, place }
+import ./rect { Rect, inch }
+import ./setup { Paper }
+
+pub data Print { placement: Placement, is_coarse: Bool, is_repeated: Bool }
+
+pub type Filling = print(Print) | lettering(Lettering)
+
+// `id` is the item's. The label, such as "2B", ties a proof to the crop list.
+pub data Slot { key id: Int, label: Text, cell: Rect, filling: Filling }
+
+// `id` is the page's.
+pub data Sheet { key id: Int, number: Int, paper: Paper, slots: List<Slot> }
+
+// The slot shows the item's own picture, inside its cell, with just the flags that it should have.
+spec fn is_true_to(slot: Slot, item: Item, album: Album) -> Bool {
+  :picture(id) = item.content else return slot.filling is :lettering(_)
+  :print(print) = slot.filling else return false
+  (crop, frame) = (print.placement.crop, print.placement.frame)
+  uses = album.pages.sum(page => page.layout.items.count(other => other.content == :picture(id)))
+  album.pictures.has(print.placement.picture)
+    and print.placement.picture.id == id
+    and slot.cell.contains(frame)
+    and print.is_coarse == (crop.width * inch < album.setup.dpi * frame.width)
+    and print.is_repeated == (uses >= 2)
+}
+
+pub fn sheets(album: Album) -> List<Sheet> {
+  claim result.size == album.pages.size
+  claim every index, page in album.pages { shows(result[index], page, album) }
+
+  List.filled_by(album.pages.size, index => sheet(album, album.pages[index], index + 1))
+}
+
+spec fn shows(sheet: Sheet, page: Page, album: Album) -> Bool {
+  sheet.slots.size == page.layout.items.size
+    and every index, slot in sheet.slots { is_true_to(slot, page.layout.items[index], album) }
+}
+
+// The page may be another arrangement of one of the album's.
+pub fn sheet(album: Album, page: Page, number: Int) -> Sheet {
+  claim shows(result, page, album)
+
+  cells = page.layout.cells(album.setup)
+  slots = List.filled_by(cells.size, index => {
+    (item, cell) = (page.layout.items[index], cells[index])
+    Slot { id: item.id, label: label(number, index), cell, filling: fill(album, item, cell) }
+  })
+
+  Sheet { id: page.id, number, paper: album.setup.paper, slots }
+}
+
+fn label(number: Int, index: Int) -> Text { "{number}{Char('A' + u8(index))}" }
+
+fn fill(album: Album, item: Item, cell: Rect) -> Filling {
+  match item.content {
+    :caption(caption) => :lettering(Wording(caption).letter(cell))
+    :picture(id) => {
+      placement = place(album.picture(id) else panic("a placed picture is always listed"), cell)
+      is_coarse = placement.is_below(album.setup.dpi)
+      :print(Print { placement, is_coarse, is_repeated: album.uses(id) > 1 })
+    }
+  }
+}
+
+pub type Flag = coarse | repeated | overflowing
+
+pub fn Slot.flags(self) -> List<Flag> {
+  claim result.has(:coarse) == (@filling is :print(print) and print.is_coarse)
+  claim result.has(:repeated) == (@filling is :print(print) and print.is_repeated)
+
+  var flags = List<Flag>()
+  match @filling {
+    :print(print) => {
+      if print.is_coarse { flags.push(:coarse) }
+      if print.is_repeated { flags.push(:repeated) }
+    }
+    :lettering(lettering) => if not lettering.fits { flags.push(:overflowing) }
+  }
+
+  flags
+}
+
+pub fn Slot.name(self) -> Text {
+  match @filling {
+    :print(print) => print.placement.picture.name
+    :lettering(lettering) => "“{lettering.lines.join(" ")}”"
+  }
+}
+
+pub fn Sheet.flag_count(self) -> Int { @slots.sum(slot => slot.flags().size) }
