@@ -11,3 +11,6 @@
   --coarse: #b3301f;
   --repeated: #6a44a8;
 }
+
+h1, h2 { margin: 0; font-weight: 500; letter-spacing: 0; }
+h2 { font-size: 19px; }

@@ -1,10 +1,40 @@
-import ./drawing/paper { SheetDrawing }
-import ./rules/sample { sample }
-import ./rules/sheet { sheets }
+import icons { Icon }
+import widgets/toasts
+import widgets/tooltips
+import ./editor/editor { Editor }
+import ./session
 
 view Page() {
-  <main class="flow">
-    <h1>{sample.title}</h1>
-    for sheet in sheets(sample) { <SheetDrawing sheet={sheet} shows_marks={true}/> }
-  </main>
+  <div class="app">
+    <TopBar/>
+    <main><Editor/></main>
+    <toasts.ToastList/>
+    <tooltips.Tooltips/>
+  </div>
+}
+
+view TopBar() {
+  <header>
+    <h1><Icon name={icons.book_image}/><span>{session.album.title}</span></h1>
+    <div class="tools">
+      <button
+        class="ghost icon"
+        aria-label="Undo"
+        data-tip="Undo"
+        disabled={not session.can_undo}
+        on.click={session.step_back()}
+      >
+        <Icon name={icons.undo_2}/>
+      </button>
+      <button
+        class="ghost icon"
+        aria-label="Redo"
+        data-tip="Redo"
+        disabled={not session.can_redo}
+        on.click={session.step_forward()}
+      >
+        <Icon name={icons.redo_2}/>
+      </button>
+    </div>
+  </header>
 }

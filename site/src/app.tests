@@ -1,8 +1,29 @@
 import test_tabs { css, open_tab }
+import ./helpers { open_simple_album, prints, put }
 
 with test_tabs
 
-test "the sample's pages are drawn" {
+test "a first visit opens the sample album" {
   tab = open_tab("/")
-  expect tab.count(css(".sheet")) == 3 and tab.count(css(".print")) == 11
+  expect tab.is_visible("Page 1 of 3") and prints(tab).size == 4
+}
+
+test "changes can be undone and redone, and outlast a reload" {
+  tab = open_simple_album()
+  expect tab.is_disabled("Undo")
+  put(tab, ["Gran", "Bay"])
+  both = prints(tab)
+  tab.click("Undo")
+  expect prints(tab) == ["0 0 4000 4000 at 5 5 200 200"]
+  tab.click("Redo")
+  tab.reload()
+  expect prints(tab) == both and both.size == 2
+}
+
+test "two tabs share the album, and neither can undo the other's work" {
+  tab = open_simple_album()
+  other = open_tab("/")
+  put(tab, ["Bay"])
+  put(other, ["Scan"])
+  expect prints(tab).size == 2 and tab.is_disabled("Undo")
 }

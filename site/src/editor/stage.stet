@@ -1,0 +1,36 @@
+// The page that's open.
+import icons { Icon }
+import ../drawing/paper { SheetDrawing }
+import ../session
+
+pub view Stage() {
+  var shows_marks = true
+  live sheet = session.sheets[session.page_index]
+
+  <section class="stage" aria-label="The open page">
+    <header>
+      <h2>"Page {@sheet.number} of {session.sheets.size}"</h2>
+      <label>
+        <input type="checkbox" role="switch" checked={edit @shows_marks}/>"Marked areas"
+      </label>
+      <button
+        class="ghost icon small"
+        aria-label="Delete this page"
+        data-tip="Delete this page"
+        on.click={session.apply(:remove_page(@sheet.id))}
+      >
+        <Icon name={icons.trash_2}/>
+      </button>
+    </header>
+    <div class="desk">
+      <div id="paper" style.--aspect={F64(@sheet.paper.width_mm) / F64(@sheet.paper.height_mm)}>
+        <SheetDrawing sheet={@sheet} shows_marks={@shows_marks}/>
+        if @sheet.slots.is_empty() {
+          <p class="invitation">
+            <Icon name={icons.images}/>"Drag pictures here, or press + on one."
+          </p>
+        }
+      </div>
+    </div>
+  </section>
+}

@@ -1,0 +1,77 @@
+// The list of the album's pictures.
+import icons { Icon }
+import ../drawing/placeholder { Thumbnail }
+import ../rules/picture { Picture }
+import ../session
+
+pub view Tray() {
+  live unplaced = session.album.unplaced().size
+
+  <section class="tray" aria-label="Pictures">
+    <header>
+      <h2>"Pictures " <small class="muted">{session.album.pictures.size}</small></h2>
+    </header>
+    <ul tabindex="-1">
+      for picture in session.album.pictures { <Card picture={picture}/> }
+    </ul>
+    if @unplaced > 0 {
+      <footer>
+        <button on.click={place_the_rest()}>
+          <Icon name={icons.wand_sparkles}/>
+          "Make pages for {@unplaced.with_noun("unused picture", "unused pictures")}"
+        </button>
+      </footer>
+    }
+  </section>
+}
+
+fn place_the_rest() {
+  first = session.album.unplaced().first() else return
+  session.apply(:place_the_rest)
+  session.turn_to(session.album.pages_with(first.id)[0] - 1)
+}
+
+view Card(picture: Picture) {
+  live pages = session.album.pages_with(picture.id)
+
+  <li class="picture-card">
+    <div class="well">
+      <Thumbnail
+        picture={picture}
+        class="thumbnail"
+        style.width="{min(picture.aspect() * 70.0, 100.0)}%"
+      />
+    </div>
+    <button
+      class="plain corner star"
+      aria-label="Favorite: {picture.name}"
+      aria-pressed={picture.is_favorite}
+      data-tip="A favorite gets more room"
+      on.click={session.apply(:update_picture(Picture {
+        ..picture,
+        is_favorite: not picture.is_favorite,
+      }))}
+    >
+      <Icon name={icons.star}/>
+    </button>
+    <button
+      class="plain corner put"
+      aria-label="Put {picture.name} on this page"
+      data-tip="Put on this page"
+      on.click={session.apply(:add_item(:picture(picture.id), :page(session.page.id)))}
+    >
+      <Icon name={icons.plus}/>
+    </button>
+    <strong>{picture.name}</strong>
+    <small>
+      <span class="pixels">"{picture.width} × {picture.height}"</span>
+      <span class="uses" class.unused={@pages.is_empty()} class.repeated={@pages.size > 1}>
+        if @pages.is_empty() {
+          "unused"
+        } else {
+          "p. {@pages.map(number => "{number}").join(", ")}"
+        }
+      </span>
+    </small>
+  </li>
+}

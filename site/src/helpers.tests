@@ -1,0 +1,38 @@
+import json
+import test_tabs { BrowserTab, css, open_tab }
+import ./rules/album { Album }
+import ./rules/changes { changed }
+import ./rules/picture { Picture }
+import ./rules/rect { Rect }
+import ./rules/setup { Setup }
+
+// An album whose figures can be worked out by hand. Its one page is empty, and has 200 mm each way
+// inside its margins. Bay and Scan each fill half of that exactly, and Gran fills all of it.
+pub fn open_simple_album() -> BrowserTab {
+  blank = Album { ..Album(), setup: Setup { paper: :small_square, margin_mm: 5, gap_mm: 0 } }
+  mark = Rect { x: 3000, y: 200, width: 800, height: 600 }
+  album = changed(blank, :add_pictures([
+    Picture { id: 0, name: "Bay", width: 4000, height: 2000, mark },
+    Picture { id: 0, name: "Scan", width: 2000, height: 1000 },
+    Picture { id: 0, name: "Gran", width: 4000, height: 4000 },
+  ]))
+  tab = open_tab("/")
+  tab.store(:local, "album", json.encode(album))
+  tab
+}
+
+pub fn put(tab: BrowserTab, names: [Str]) {
+  for name in names { tab.click("Put {name} on this page") }
+}
+
+// Each picture that's drawn in an element, as "crop in pixels at frame in millimeters".
+pub fn prints(tab: BrowserTab, within: Str = "#paper") -> List<Text> {
+  List.filled_by(tab.count(css("{within} .print")), index => {
+    target = css("{within} .print:nth-of-type({index + 1})")
+    frame = ["x", "y", "width", "height"].map(name => {
+      (tab.attribute(target, name)?.to_float() else panic("a print has a frame")).to_fixed(0)
+    })
+
+    "{tab.attribute(target, "viewBox") else ""} at {frame.join(" ")}"
+  })
+}

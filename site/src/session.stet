@@ -1,0 +1,76 @@
+// The album that's open, where the person is in it, and their history.
+import storage
+import extra/undo
+import widgets/toasts
+import ./rules/album { Album, read_album }
+import ./rules/changes { Change, Refusal, changed }
+import ./rules/layout { max_items }
+import ./rules/sample { sample }
+import ./rules/sheet
+
+// Undo goes back to the page that was open, so that it can be seen to work.
+type Snapshot { album: Album, page_id: Int }
+
+var history = undo.History<Snapshot>.new(max_steps: 200)
+var open_page_id: Int? = none
+
+live saved =
+  storage.slot("album", sample, from_text: read_album, on.outside_change: @history.clear())
+
+pub live album = @saved.value
+pub live sheets = sheet.sheets(@album)
+pub live page_index = @album.pages.find_where(page => page.id == @open_page_id) else 0
+pub live page = @album.pages[@page_index]
+pub live can_undo = @history.can_undo()
+pub live can_redo = @history.can_redo()
+
+pub fn open_page(id: Int) { @open_page_id = id }
+
+pub fn turn_to(index: Int) {
+  open_page(@album.pages[index.clamp(0, @album.pages.size - 1)].id)
+}
+
+// Returns false, and says why, if the change is refused.
+pub fn apply(change: Change) -> ignorable Bool {
+  next = changed(@album, change) catch refusal {
+    toasts.show(explain(refusal), kind: :warning)
+    return false
+  }
+
+  replace_album(next)
+  if change is :add_page | :add_item(_, :new_page) { turn_to(@album.pages.size - 1) }
+  true
+}
+
+pub fn replace_album(next: Album) {
+  if next == @album { return }
+  (index, page_id) = (@page_index, @page.id)
+  @history.record(snapshot())
+  @saved.set(next)
+  turn_to(next.page_index(page_id) else index)
+}
+
+pub fn explain(refusal: Refusal) -> Text {
+  match refusal {
+    :page_is_full => "That page is full. A page holds up to {max_items} pictures and captions."
+    :name_is_taken(name) => "There's already a picture called “{name}”."
+    :is_gone => "The album has changed meanwhile, so that wasn't done."
+  }
+}
+
+pub fn step_back() {
+  var now = snapshot()
+  if @history.undo(edit now) { restore(now) }
+}
+
+pub fn step_forward() {
+  var now = snapshot()
+  if @history.redo(edit now) { restore(now) }
+}
+
+fn snapshot() -> Snapshot { Snapshot { album: @album, page_id: @page.id } }
+
+fn restore(past: Snapshot) {
+  @saved.set(past.album)
+  open_page(past.page_id)
+}
