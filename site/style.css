@@ -12,5 +12,20 @@
   --repeated: #6a44a8;
 }
 
-h1, h2 { margin: 0; font-weight: 500; letter-spacing: 0; }
+h1, h2 { margin: 0; font-family: var(--font-heading); font-weight: 500; letter-spacing: 0; }
 h2 { font-size: 19px; }
+
+.flag {
+  display: inline-flex;
+  align-items: center;
+  gap: 4px;
+  padding: 1px 8px;
+  border-radius: 11px;
+  background: var(--coarse);
+  color: #fff;
+  font-size: 12px;
+  font-weight: 600;
+  white-space: nowrap;
+}
+
+.flag.repeated { background: var(--repeated); }

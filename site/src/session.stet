@@ -13,6 +13,7 @@ type Snapshot { album: Album, page_id: Int }
 
 var history = undo.History<Snapshot>.new(max_steps: 200)
 var open_page_id: Int? = none
+var selected_id: Int? = none
 
 live saved =
   storage.slot("album", sample, from_text: read_album, on.outside_change: @history.clear())
@@ -21,10 +22,14 @@ pub live album = @saved.value
 pub live sheets = sheet.sheets(@album)
 pub live page_index = @album.pages.find_where(page => page.id == @open_page_id) else 0
 pub live page = @album.pages[@page_index]
+pub live open_sheet = @sheets[@page_index]
+pub live selected = @open_sheet.slots.first_where(slot => slot.id == @selected_id)
 pub live can_undo = @history.can_undo()
 pub live can_redo = @history.can_redo()
 
 pub fn open_page(id: Int) { @open_page_id = id }
+
+pub fn select(item_id: Int?) { @selected_id = item_id }
 
 pub fn turn_to(index: Int) {
   open_page(@album.pages[index.clamp(0, @album.pages.size - 1)].id)

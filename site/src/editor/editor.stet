@@ -1,4 +1,8 @@
 // The screen on which pages are put together.
+import ../session
+import ./checks { Checks }
+import ./inspector { Inspector }
+import ./offers { Offers }
 import ./stage { Stage }
 import ./strip { Strip }
 import ./tray { Tray }
@@ -8,5 +12,9 @@ pub view Editor() {
     <Tray/>
     <Stage/>
     <Strip/>
+    <aside tabindex="-1">
+      <Offers/>
+      if session.selected is some(slot) { <Inspector slot={slot}/> } else { <Checks/> }
+    </aside>
   </div>
 }

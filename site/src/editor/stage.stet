@@ -1,11 +1,13 @@
 // The page that's open.
 import icons { Icon }
+import ../drawing/overlay { FlagBadges }
 import ../drawing/paper { SheetDrawing }
 import ../session
+import ./hotspots { Hotspots }
 
 pub view Stage() {
   var shows_marks = true
-  live sheet = session.sheets[session.page_index]
+  live sheet = session.open_sheet
 
   <section class="stage" aria-label="The open page">
     <header>
@@ -25,6 +27,8 @@ pub view Stage() {
     <div class="desk">
       <div id="paper" style.--aspect={F64(@sheet.paper.width_mm) / F64(@sheet.paper.height_mm)}>
         <SheetDrawing sheet={@sheet} shows_marks={@shows_marks}/>
+        <FlagBadges sheet={@sheet}/>
+        <Hotspots sheet={@sheet}/>
         if @sheet.slots.is_empty() {
           <p class="invitation">
             <Icon name={icons.images}/>"Drag pictures here, or press + on one."

@@ -58,11 +58,13 @@ fn best_layouts(brief: Brief) -> List<Layout> {
   varied(trials, setup)
 }
 
-// Leaves out what looks like an earlier arrangement, and what's far worse than the best.
+// Leaves out what looks like an earlier arrangement, and what's far worse than the best. It's more
+// forgiving of the second, so that there's usually a choice.
 fn varied(ranked: [Trial], setup: Setup) -> List<Layout> {
   var layouts = List<Layout>()
   for trial in ranked {
-    if layouts.size == max_offers or trial.cost > ranked[0].cost + 1.0 { break }
+    tolerance = if layouts.size < 2 { 5.0 } else { 1.0 }
+    if layouts.size == max_offers or trial.cost > ranked[0].cost + tolerance { break }
     cells = trial.layout.cells(setup)
     if not layouts.any(other => look_alike(cells, other.cells(setup))) {
       layouts.push(trial.layout)

@@ -94,3 +94,18 @@ pub fn Slot.name(self) -> Text {
 }
 
 pub fn Sheet.flag_count(self) -> Int { @slots.sum(slot => slot.flags().size) }
+
+// The part of the paper that the slot's picture or caption takes up.
+pub fn Slot.extent(self) -> Rect {
+  if @filling is :print(print) { print.placement.frame } else { @cell }
+}
+
+// The average share of a picture that's cropped away.
+pub fn Sheet.loss(self) -> F64 {
+  var losses = List<F64>()
+  for slot in @slots {
+    if slot.filling is :print(print) { losses.push(print.placement.loss()) }
+  }
+
+  losses.sum() / F64(max(losses.size, 1))
+}

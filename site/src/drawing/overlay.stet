@@ -1,0 +1,42 @@
+// Elements that lie over a sheet's drawing. Their parent has to be positioned, and the sheet's
+// size.
+import icons { Icon }
+import ../rules/rect { Rect, in_mm }
+import ../rules/setup { Paper }
+import ../rules/sheet { Sheet }
+
+// A box over one part of the paper.
+pub view Over(area: Rect, paper: Paper, children: view(), ...div) {
+  <div
+    class="over"
+    style.left="{percent_of(area.x, paper.width_mm)}%"
+    style.top="{percent_of(area.y, paper.height_mm)}%"
+    style.width="{percent_of(area.width, paper.width_mm)}%"
+    style.height="{percent_of(area.height, paper.height_mm)}%"
+    ...
+  >
+    children()
+  </div>
+}
+
+fn percent_of(length: Int, whole_mm: Int) -> F64 { 100.0 * in_mm(length) / F64(whole_mm) }
+
+pub view FlagBadges(sheet: Sheet) {
+  for slot in sheet.slots {
+    <Over class="flags" area={slot.extent()} paper={sheet.paper}>
+      match slot.filling {
+        :print(print) => {
+          if print.is_coarse {
+            <span class="flag">
+              <Icon name={icons.triangle_alert}/>"{print.placement.dpi()} dpi"
+            </span>
+          }
+          if print.is_repeated {
+            <span class="flag repeated"><Icon name={icons.images}/>"Repeat"</span>
+          }
+        }
+        :lettering(lettering) => if not lettering.fits { <span class="flag">"Doesn't fit"</span> }
+      }
+    </Over>
+  }
+}

@@ -1,0 +1,8 @@
+header { display: flex; align-items: center; justify-content: space-between; }
+h2 { overflow: hidden; text-overflow: ellipsis; white-space: nowrap; }
+
+dl { display: grid; grid-template-columns: auto 1fr; gap: 2px 12px; margin: 0; font-size: 13px; }
+dt { margin: 0; color: var(--muted-foreground); font-weight: 400; }
+dd { margin: 0; text-align: right; font-variant-numeric: tabular-nums; }
+
+.actions { display: grid; grid-template-columns: 1fr 1fr; gap: 6px; }

@@ -1,0 +1,64 @@
+// The facts about the selected item, and what can be done with it without dragging.
+import icons { Icon }
+import widgets/menus { Menu, MenuItem }
+import ../rules/phrases { explain_flag, percent, size_in_mm }
+import ../rules/placement { Placement }
+import ../rules/sheet { Slot }
+import ../session
+
+pub view Inspector(slot: Slot) {
+  <section class="inspector" aria-label="Selected item">
+    <header>
+      <h2>{slot.name()}</h2>
+      <button class="ghost icon small" aria-label="Deselect" on.click={session.select(none)}>
+        <Icon name={icons.x}/>
+      </button>
+    </header>
+    for flag in slot.flags() {
+      <p class="danger">{explain_flag(flag, slot, session.album)}</p>
+    }
+    if slot.filling is :print(print) { <Facts placed={print.placement}/> }
+    <div class="actions">
+      <SwapMenu item_id={slot.id}/>
+      <MoveMenu item_id={slot.id}/>
+      <button class="small" on.click={session.apply(:remove_item(slot.id))}>"Take off page"</button>
+    </div>
+  </section>
+}
+
+view Facts(placed: Placement) {
+  <dl>
+    <dt>"Printed size"</dt>
+    <dd>{size_in_mm(placed.frame)}</dd>
+    <dt>"Resolution"</dt>
+    <dd>"{placed.dpi()} dpi"</dd>
+    <dt>"Pixels kept"</dt>
+    <dd>"{placed.crop.width} × {placed.crop.height}"</dd>
+    <dt>"Cropped away"</dt>
+    <dd>{percent(placed.loss())}</dd>
+  </dl>
+}
+
+view SwapMenu(item_id: Int) {
+  live others = session.open_sheet.slots.filter(slot => slot.id != item_id)
+
+  <Menu class="small" disabled={@others.is_empty()}>
+    view label() { "Swap with…" }
+    for other in @others {
+      <MenuItem on.click={session.apply(:swap_items(item_id, other.id))}>{other.name()}</MenuItem>
+    }
+  </Menu>
+}
+
+view MoveMenu(item_id: Int) {
+  <Menu class="small">
+    view label() { "Move to…" }
+    for sheet in session.sheets {
+      if sheet.id == session.page.id { continue }
+      <MenuItem on.click={session.apply(:move_item(item_id, :page(sheet.id)))}>
+        "Page {sheet.number}"
+      </MenuItem>
+    }
+    <MenuItem on.click={session.apply(:move_item(item_id, :new_page))}>"A new page"</MenuItem>
+  </Menu>
+}

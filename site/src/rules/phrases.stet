@@ -1,0 +1,41 @@
+// How figures and flags are put into words.
+import ./album { Album }
+import ./rect { Rect, in_mm, inch, millimeter }
+import ./sheet { Flag, Slot }
+
+pub fn percent(share: F64) -> Text {
+  if 0.0 < share < 0.01 { "<1%" } else { "{(share * 100.0).to_fixed(0)}%" }
+}
+
+pub fn size_in_mm(area: Rect) -> Text {
+  "{in_mm(area.width).to_fixed(1)} × {in_mm(area.height).to_fixed(1)} mm"
+}
+
+// Such as "1, 2 and 5".
+fn series(numbers: [Int]) -> Text {
+  var words = numbers.map(number => "{number}")
+  last = words.pop() else return ""
+  if words.is_empty() { last } else { "{words.join(", ")} and {last}" }
+}
+
+pub fn explain_flag(flag: Flag, slot: Slot, album: Album) -> Text {
+  :print(print) = slot.filling else return "This caption doesn't fit its space."
+  placed = print.placement
+  if flag == :repeated { return explain_repeat(album.pages_with(placed.picture.id)) }
+  widest = placed.crop.width * inch / album.setup.dpi / millimeter
+  "Prints at {placed.dpi()} dpi, below your {album.setup.dpi}. It's sharp up to {widest} mm wide."
+}
+
+fn explain_repeat(uses: [Int]) -> Text {
+  var pages = List<Int>()
+  for page in uses {
+    if not pages.has(page) { pages.push(page) }
+  }
+
+  times = if uses.size == 2 { "twice" } else { "{uses.size} times" }
+  "Used {times}, on {if pages.size == 1 { "page" } else { "pages" }} {series(pages)}."
+}
+
+expect [0.0, 0.002, 0.256].map(percent) == ["0%", "<1%", "26%"]
+expect explain_repeat([2, 2]) == "Used twice, on page 2."
+expect explain_repeat([1, 2, 2, 5]) == "Used 4 times, on pages 1, 2 and 5."
