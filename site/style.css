@@ -29,3 +29,5 @@ h2 { font-size: 19px; }
 }
 
 .flag.repeated { background: var(--repeated); }
+
+.drop-target { outline: 3px dashed var(--star); outline-offset: 3px; }

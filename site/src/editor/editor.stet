@@ -1,5 +1,6 @@
 // The screen on which pages are put together.
 import ../session
+import ./carrying
 import ./checks { Checks }
 import ./inspector { Inspector }
 import ./offers { Offers }
@@ -8,7 +9,7 @@ import ./strip { Strip }
 import ./tray { Tray }
 
 pub view Editor() {
-  <div class="editor">
+  <div class="editor" on.touchmove={if carrying.load is not none { event.prevent_default() }}>
     <Tray/>
     <Stage/>
     <Strip/>
@@ -16,5 +17,6 @@ pub view Editor() {
       <Offers/>
       if session.selected is some(slot) { <Inspector slot={slot}/> } else { <Checks/> }
     </aside>
+    <carrying.Ghost/>
   </div>
 }

@@ -2,6 +2,7 @@
 import ../drawing/overlay { Over }
 import ../rules/sheet { Sheet }
 import ../session
+import ./carrying
 
 pub view Hotspots(sheet: Sheet) {
   for slot in sheet.slots {
@@ -9,9 +10,12 @@ pub view Hotspots(sheet: Sheet) {
     <Over area={slot.extent()} paper={sheet.paper}>
       <button
         class="plain hotspot"
+        class.lifted={carrying.load == some(:item(slot.id))}
+        class.drop-target={carrying.target == some(:item(slot.id))}
         id="item-{slot.id}"
         aria-label="{slot.label}: {slot.name()}"
         aria-pressed={is_selected}
+        on.pointerdown={carrying.press(:item(slot.id), event)}
         on.click={session.select(if is_selected { none } else { slot.id })}
       ></button>
     </Over>

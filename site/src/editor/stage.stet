@@ -3,6 +3,7 @@ import icons { Icon }
 import ../drawing/overlay { FlagBadges }
 import ../drawing/paper { SheetDrawing }
 import ../session
+import ./carrying
 import ./hotspots { Hotspots }
 
 pub view Stage() {
@@ -25,7 +26,11 @@ pub view Stage() {
       </button>
     </header>
     <div class="desk">
-      <div id="paper" style.--aspect={F64(@sheet.paper.width_mm) / F64(@sheet.paper.height_mm)}>
+      <div
+        id="paper"
+        class.drop-target={carrying.target == some(:paper)}
+        style.--aspect={F64(@sheet.paper.width_mm) / F64(@sheet.paper.height_mm)}
+      >
         <SheetDrawing sheet={@sheet} shows_marks={@shows_marks}/>
         <FlagBadges sheet={@sheet}/>
         <Hotspots sheet={@sheet}/>

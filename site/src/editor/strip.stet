@@ -4,6 +4,7 @@ import extra/sortable { Sortable }
 import ../drawing/paper { SheetDrawing }
 import ../rules/sheet { Sheet }
 import ../session
+import ./carrying
 
 pub view Strip() {
   <nav class="strip" aria-label="Pages">
@@ -18,7 +19,11 @@ pub view Strip() {
     >
       view row(sheet) { <Miniature sheet={sheet}/> }
     </Sortable>
-    <button class="plain new-page" on.click={session.apply(:add_page)}>
+    <button
+      class="plain new-page"
+      class.drop-target={carrying.target == some(:new_page)}
+      on.click={session.apply(:add_page)}
+    >
       <Icon name={icons.plus}/>
       "New page"
     </button>
@@ -30,6 +35,7 @@ view Miniature(sheet: Sheet) {
 
   <button
     class="plain miniature"
+    class.drop-target={carrying.target == some(:miniature(sheet.id))}
     id="miniature-{sheet.id}"
     aria-label="Open page {sheet.number}"
     aria-current={sheet.id == session.page.id}

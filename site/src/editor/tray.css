@@ -6,6 +6,8 @@
   border-right: 1px solid var(--border);
 }
 
+.tray.drop-target { outline-offset: -6px; }
+
 header { display: flex; align-items: center; justify-content: space-between; padding: 12px 16px 8px; }
 footer { display: grid; padding: 12px 16px; border-top: 1px solid var(--border); }
 

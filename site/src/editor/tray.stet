@@ -3,11 +3,12 @@ import icons { Icon }
 import ../drawing/placeholder { Thumbnail }
 import ../rules/picture { Picture }
 import ../session
+import ./carrying
 
 pub view Tray() {
   live unplaced = session.album.unplaced().size
 
-  <section class="tray" aria-label="Pictures">
+  <section class="tray" class.drop-target={carrying.target == some(:tray)} aria-label="Pictures">
     <header>
       <h2>"Pictures " <small class="muted">{session.album.pictures.size}</small></h2>
     </header>
@@ -35,7 +36,7 @@ view Card(picture: Picture) {
   live pages = session.album.pages_with(picture.id)
 
   <li class="picture-card">
-    <div class="well">
+    <div class="well" on.pointerdown={carrying.press(:picture(picture.id), event)}>
       <Thumbnail
         picture={picture}
         class="thumbnail"
