@@ -3,7 +3,8 @@
 header { display: flex; flex-wrap: wrap; align-items: center; gap: 8px 14px; padding: 12px 20px 0; }
 h2 { margin-right: auto; }
 
-.desk { flex: 1; display: grid; place-items: center; margin: 14px 24px 20px; container-type: size; }
+.desk { flex: 1; display: grid; place-items: center; margin: 14px 24px; container-type: size; }
+.hint { margin: 0 20px 12px; color: var(--muted-foreground); font-size: 12.5px; text-align: center; }
 
 #paper {
   position: relative;

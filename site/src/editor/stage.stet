@@ -5,10 +5,11 @@ import ../drawing/paper { SheetDrawing }
 import ../session
 import ./carrying
 import ./hotspots { Hotspots }
+import ./seams
 
 pub view Stage() {
   var shows_marks = true
-  live sheet = session.open_sheet
+  live sheet = seams.shown_sheet
 
   <section class="stage" aria-label="The open page">
     <header>
@@ -34,6 +35,7 @@ pub view Stage() {
         <SheetDrawing sheet={@sheet} shows_marks={@shows_marks}/>
         <FlagBadges sheet={@sheet}/>
         <Hotspots sheet={@sheet}/>
+        <seams.Seams/>
         if @sheet.slots.is_empty() {
           <p class="invitation">
             <Icon name={icons.images}/>"Drag pictures here, or press + on one."
@@ -41,5 +43,8 @@ pub view Stage() {
         }
       </div>
     </div>
+    <p class="hint">
+      "Drag pictures onto the page. Drag one onto another to swap them, or drag a gap to resize."
+    </p>
   </section>
 }

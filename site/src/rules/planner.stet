@@ -9,7 +9,7 @@ import ./setup { Setup }
 const max_offers = 6
 const sketches_to_tune = 12
 const tuning_steps: List<Int> = [1200, 400, 120, 40]
-const least_share = 500
+pub const least_share = 500
 
 // Two arrangements look the same if the sides of their cells differ by less than this.
 const unnoticed = 12 * millimeter

@@ -1,0 +1,41 @@
+import test_tabs { BrowserTab, css }
+import ../helpers { open_simple_album, prints, put }
+
+with test_tabs
+
+// Leaves the divider held, with about 50 mm above it.
+fn hold_divider(tab: BrowserTab) {
+  put(tab, ["Bay", "Scan"])
+  side = tab.bounding_box(css("#paper")).height
+  tab.point_at(css("#paper"), 100.0, side * 105.0 / 210.0)
+  tab.pointer_down()
+  tab.point_at(css("#paper"), 100.0, side * 55.0 / 210.0)
+}
+
+test "the flags follow a divider as it moves, and the move is one step" {
+  tab = open_simple_album()
+  hold_divider(tab)
+
+  // The scan's 1000 pixels now cover 150 mm.
+  expect tab.texts(css("#paper .flag")) == ["169 dpi"]
+  tab.pointer_up()
+  expect prints(tab)[0].ends_with("at 5 5 200 50") and tab.is_visible("Let the planner choose")
+  tab.click("Undo")
+  expect prints(tab)[0] == "0 0 4000 2000 at 5 5 200 100"
+}
+
+test "Escape puts a divider back" {
+  tab = open_simple_album()
+  hold_divider(tab)
+  tab.press("escape")
+  tab.pointer_up()
+  expect prints(tab)[0] == "0 0 4000 2000 at 5 5 200 100"
+  expect not tab.is_visible("Let the planner choose")
+}
+
+test "a cell that's squeezed flat still shows the whole marked area" {
+  tab = open_simple_album()
+  put(tab, ["Bay", "Scan"])
+  for _ in 0..20 { tab.press_in("Divider 1", "up") }
+  expect prints(tab)[0] == "0 200 4000 600 at 72 5 67 10"
+}
