@@ -1,6 +1,7 @@
 import icons { Icon }
 import widgets/toasts
 import widgets/tooltips
+import ./dialogs/dialogs
 import ./editor/editor { Editor }
 import ./session
 
@@ -8,6 +9,7 @@ view Page() {
   <div class="app">
     <TopBar/>
     <main><Editor/></main>
+    <dialogs.OpenDialog/>
     <toasts.ToastList/>
     <tooltips.Tooltips/>
   </div>

@@ -9,6 +9,7 @@
 .tray.drop-target { outline-offset: -6px; }
 
 header { display: flex; align-items: center; justify-content: space-between; padding: 12px 16px 8px; }
+p { margin: 0 16px 8px; font-size: 13px; }
 footer { display: grid; padding: 12px 16px; border-top: 1px solid var(--border); }
 
 ul {

@@ -1,5 +1,6 @@
 // The list of the album's pictures.
 import icons { Icon }
+import ../dialogs/dialogs
 import ../drawing/placeholder { Thumbnail }
 import ../rules/picture { Picture }
 import ../session
@@ -11,7 +12,16 @@ pub view Tray() {
   <section class="tray" class.drop-target={carrying.target == some(:tray)} aria-label="Pictures">
     <header>
       <h2>"Pictures " <small class="muted">{session.album.pictures.size}</small></h2>
+      <button class="primary small" on.click={dialogs.open(:add_pictures)}>
+        <Icon name={icons.image_plus}/>
+        "Add pictures"
+      </button>
     </header>
+    if session.album.pictures.is_empty() {
+      <p class="muted">
+        "Begin by listing your pictures, each with its name and its size in pixels."
+      </p>
+    }
     <ul tabindex="-1">
       for picture in session.album.pictures { <Card picture={picture}/> }
     </ul>

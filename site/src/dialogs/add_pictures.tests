@@ -1,0 +1,38 @@
+import codec
+import test_tabs { becomes_true, css }
+import ../helpers { open_simple_album }
+
+with test_tabs
+
+const png_of_3_by_2 =
+  "iVBORw0KGgoAAAANSUhEUgAAAAMAAAACAQAAAAC1D1u3AAAADElEQVR4nGNgYGAAAAAEAAH2FzhVAAAAAElFTkSuQmCC"
+
+test "a list is added only once all of it is right" {
+  tab = open_simple_album()
+  tab.click("Add pictures")
+  tab.type(css("textarea"), "Pier 800 x 600\nbay 600 x 800")
+  expect tab.is_visible("Line 2: there's already a picture with that name.")
+  expect tab.is_disabled("Add 1 picture")
+  tab.type(css("textarea"), "Pier 800 x 600\nBay 2 600 x 800")
+  tab.click("Add 2 pictures")
+  expect tab.texts(css(".picture-card strong"))[3..] == ["Pier", "Bay 2"]
+  expect tab.texts(css(".pixels"))[3..] == ["800 × 600", "600 × 800"]
+}
+
+test "a list that's canceled adds nothing" {
+  tab = open_simple_album()
+  tab.click("Add pictures")
+  tab.type(css("textarea"), "Pier 800 x 600")
+  tab.click("Cancel")
+  expect tab.count(css(".picture-card")) == 3
+}
+
+test "photo files are measured, and other files are reported" {
+  tab = open_simple_album()
+  tab.click("Add pictures")
+  tab.add_file("notes.txt", "text/plain", "hello".bytes)
+  tab.add_file("dot.png", "image/png", codec.from_base64(png_of_3_by_2) else panic("it's base64"))
+  tab.drop_files(css("textarea"), ["notes.txt", "dot.png"])
+  expect becomes_true(3s, () => tab.value(css("textarea")) == "dot.png 3 x 2")
+  expect tab.is_visible("This browser can't read notes.txt. Type its size instead.")
+}

@@ -1,0 +1,36 @@
+test "sizes can be written in the usual ways" {
+  line = each(
+    "Día 2 4032 x 3024",
+    "Día 2, 4032×3024",
+    "Día 2\t4032\t3024",
+    "Día 2,4032,3024",
+    "  Día 2 (4032X3024 px) ",
+  )
+  expect read_line(line) == Picture { id: 0, name: "Día 2", width: 4032, height: 3024 }
+}
+
+expect read_line("Max 800 600").name == "Max"
+expect read_line("Beach") fails Mistake.no_size
+expect read_line("IMG_2041 3024") fails Mistake.no_size
+expect read_line("800 x 600") fails Mistake.no_name
+expect read_line("Beach 0 x 600") fails Mistake.odd_size
+expect read_line("Beach 99999999999999999999 x 600") fails Mistake.odd_size
+expect read_line("Beach 4,032 x 3,024") fails Mistake.grouped_digits
+expect read_line("Beach 4 032 x 3 024") fails Mistake.grouped_digits
+expect read_line("Beach 1,200 x 800") fails Mistake.grouped_digits
+
+test "problems are given by line, counting blank ones" {
+  listing = read_listing("Pier 8 x 6\n\nPIER 6 x 8", Album())
+  expect listing.problems == ["Line 3: there's already a picture with that name."]
+}
+
+test "whatever the name is, the size is read exactly" (name: Text, width: Pixels, height: Pixels) {
+  picture = read_line("{name}.jpg {width} x {height}")
+  expect (picture.width, picture.height) == (width, height)
+}
+
+test "every line that isn't blank is a picture or a problem" (text: Text) {
+  listing = read_listing(text, Album())
+  expect listing.pictures.size + listing.problems.size
+    == text.lines().count(line => not unicode.trim(line).is_empty())
+}
