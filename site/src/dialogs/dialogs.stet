@@ -1,7 +1,9 @@
 // Which dialog is open. There's never more than one.
+import ../session
 import ./add_pictures { AddPictures }
+import ./edit_picture { EditPicture }
 
-pub type Kind = | add_pictures
+pub type Kind = add_pictures | picture(id: Int)
 
 var current: Kind? = none
 
@@ -14,5 +16,8 @@ pub view OpenDialog() {
 
   match kind {
     :add_pictures => <AddPictures on.close={close()}/>
+    :picture(id) => if session.album.picture(id) is some(picture) {
+      <EditPicture key={id} picture={picture} on.close={close()}/>
+    }
   }
 }

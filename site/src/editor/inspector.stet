@@ -1,6 +1,7 @@
 // The facts about the selected item, and what can be done with it without dragging.
 import icons { Icon }
 import widgets/menus { Menu, MenuItem }
+import ../dialogs/dialogs
 import ../rules/phrases { explain_flag, percent, size_in_mm }
 import ../rules/placement { Placement }
 import ../rules/sheet { Slot }
@@ -19,6 +20,11 @@ pub view Inspector(slot: Slot) {
     }
     if slot.filling is :print(print) { <Facts placed={print.placement}/> }
     <div class="actions">
+      if slot.filling is :print(print) {
+        <button class="small" on.click={dialogs.open(:picture(print.placement.picture.id))}>
+          "Mark area…"
+        </button>
+      }
       <SwapMenu item_id={slot.id}/>
       <MoveMenu item_id={slot.id}/>
       <button class="small" on.click={session.apply(:remove_item(slot.id))}>"Take off page"</button>

@@ -32,6 +32,7 @@ strong { display: block; margin-top: 4px; overflow: hidden; font-weight: 500; te
 
 .well {
   display: grid;
+  grid-template: minmax(0, 1fr) / minmax(0, 1fr);
   place-items: center;
   width: 100%;
   aspect-ratio: 10 / 7;

@@ -46,13 +46,18 @@ view Card(picture: Picture) {
   live pages = session.album.pages_with(picture.id)
 
   <li class="picture-card">
-    <div class="well" on.pointerdown={carrying.press(:picture(picture.id), event)}>
+    <button
+      class="plain well"
+      aria-label="Mark or edit {picture.name}"
+      on.pointerdown={carrying.press(:picture(picture.id), event)}
+      on.click={dialogs.open(:picture(picture.id))}
+    >
       <Thumbnail
         picture={picture}
         class="thumbnail"
         style.width="{min(picture.aspect() * 70.0, 100.0)}%"
       />
-    </div>
+    </button>
     <button
       class="plain corner star"
       aria-label="Favorite: {picture.name}"

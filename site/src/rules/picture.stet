@@ -28,3 +28,26 @@ fn is_within(mark: Rect?, width: Pixels, height: Pixels) -> Bool {
 pub fn Picture.bounds(self) -> Rect { Rect { x: 0, y: 0, width: @width, height: @height } }
 
 pub fn Picture.aspect(self) -> F64 { F64(@width) / F64(@height) }
+
+// Marks as much of an area as is inside the picture, which is always at least a pixel.
+pub fn Picture.with_mark(self, x: Int, y: Int, width: Int, height: Int) -> Picture {
+  (left, top) = (x.clamp(0, @width - 1), y.clamp(0, @height - 1))
+  mark = Rect {
+    x: left,
+    y: top,
+    width: width.clamp(1, @width - left),
+    height: height.clamp(1, @height - top),
+  }
+
+  Picture { ..self, mark }
+}
+
+// The marked area keeps its place in the picture. It's rounded outward, so none of it is lost.
+pub fn Picture.resized(self, width: Pixels, height: Pixels) -> Picture {
+  unmarked = Picture { ..self, width, height, mark: none }
+  mark = @mark else return unmarked
+  (left, top) = (mark.x * width / @width, mark.y * height / @height)
+  right = (mark.right() * width).ceil_div(@width)
+  bottom = (mark.bottom() * height).ceil_div(@height)
+  unmarked.with_mark(left, top, right - left, bottom - top)
+}
