@@ -1,29 +1,47 @@
 // Dragging pictures and items from one place to another.
 import page
 import extra/sortable/dragging
+import ../dialogs/dialogs
 import ../drawing/placeholder { Thumbnail }
-import ../rules/changes { Change }
+import ../rules/changes { Change, Destination }
 import ../rules/picture { Picture }
 import ../session
 
-// A picture from the tray, or an item from the open page.
-pub type Load = picture(id: Int) | item(id: Int)
+// A picture from the tray, an item from the open page, or a caption that's yet to be written.
+pub type Load = picture(id: Int) | item(id: Int) | new_caption
 
 pub type Target = item(id: Int) | paper | miniature(page_id: Int) | new_page | tray
+
+type Outcome = change(Change) | write_caption(Destination)
 
 pub var load: Load? = none
 
 // This is only ever somewhere that the load can go.
 pub var target: Target? = none
 
+var was_press_a_drag = false
+
 live drag = dragging.drag<Load>(
-  on.lift: @load = value,
+  on.lift: lift(value),
   on.follow: aim(),
   on.drop: put_down(),
   on.cancel: let_go(),
 )
 
-pub fn press(thing: Load, event: PointerEvent) { @drag.begin(thing, event.handle) }
+pub fn press(thing: Load, event: PointerEvent) {
+  @was_press_a_drag = false
+  @drag.begin(thing, event.handle)
+}
+
+// The browser also sends a click when a drag ends on the button that it began on.
+pub fn is_plain_click(event: PointerEvent) -> Bool {
+  event.click_count == 0 or not @was_press_a_drag
+}
+
+fn lift(thing: Load) {
+  @load = thing
+  @was_press_a_drag = true
+}
 
 task cancel_on_escape {
   run while @load is not none
@@ -33,20 +51,31 @@ task cancel_on_escape {
   let_go()
 }
 
-// What a drop does, and the words that tell the person so.
-fn outcome(thing: Load, place: Target) -> (Change, Text)? {
+fn outcome(thing: Load, place: Target) -> Outcome? {
   match (thing, place) {
-    (:picture(id), :paper) => (:add_item(:picture(id), :page(session.page.id)), "Put on this page")
-    (:picture(id), :miniature(page_id)) =>
-      (:add_item(:picture(id), :page(page_id)), "Put on this page")
-    (:picture(id), :new_page) => (:add_item(:picture(id), :new_page), "Start a page")
-    (:item(id), :item(other)) if other != id => (:swap_items(id, other), "Swap")
-    (:item(id), :miniature(page_id)) if page_id != session.page.id =>
-      (:move_item(id, :page(page_id)), "Move here")
-    (:item(id), :new_page) => (:move_item(id, :new_page), "Start a page")
-    (:item(id), :tray) => (:remove_item(id), "Take off page")
-    else => none
+    (:picture(id), _) => :change(:add_item(:picture(id), try destination(place)))
+    (:new_caption, _) => :write_caption(try destination(place))
+    (:item(id), :item(other)) if other != id => :change(:swap_items(id, other))
+    (:item(id), :tray) => :change(:remove_item(id))
+    (:item(_), _) if destination(place) == some(:page(session.page.id)) => none
+    (:item(id), _) => :change(:move_item(id, try destination(place)))
   }
+}
+
+fn destination(place: Target) -> Destination? {
+  match place {
+    :paper => :page(session.page.id)
+    :miniature(page_id) => :page(page_id)
+    :new_page => :new_page
+    :item(_) | :tray => none
+  }
+}
+
+table prompt(place: Target) -> Str {
+  :item(_)                => "Swap"
+  :paper or :miniature(_) => "Put on this page"
+  :new_page               => "Start a page"
+  :tray                   => "Take off page"
 }
 
 fn aim() {
@@ -79,13 +108,12 @@ fn is_pointer_in(element: Str) -> Bool {
 
 fn put_down() {
   aim()
-  if @load is some(thing)
-      and @target is some(place)
-      and outcome(thing, place) is some((change, _)) {
-    session.apply(change)
+  (some(thing), some(place)) = (@load.take(), @target.take()) else return
+  result = outcome(thing, place) else return
+  match result {
+    :change(change) => session.apply(change)
+    :write_caption(to) => dialogs.open(:new_caption(to))
   }
-
-  let_go()
 }
 
 fn let_go() {
@@ -107,14 +135,13 @@ pub view Ghost() {
     } else {
       <span class="thumbnail words">"Aa"</span>
     }
-    if @target is some(place) and outcome(thing, place) is some((_, words)) {
-      <small>{words}</small>
-    }
+    if @target is some(place) { <small>{prompt(place)}</small> }
   </div>
 }
 
 fn picture_of(thing: Load) -> Picture? {
   match thing {
+    :new_caption => none
     :picture(id) => session.album.picture(id)
     :item(id) => {
       item = try session.page.layout.items.first_where(it => it.id == id)

@@ -34,3 +34,13 @@ test "a drag that's canceled, or dropped on nothing, changes nothing" {
   tab.pointer_up()
   expect tab.is_disabled("Undo") and tab.count(css(".carried")) == 0
 }
+
+test "a picture that's carried back to where it was isn't clicked" {
+  tab = open_simple_album()
+  tab.point_at("Mark or edit Bay", 60.0, 60.0)
+  tab.pointer_down()
+  tab.point_at(css("#paper"), 50.0, 50.0)
+  tab.point_at("Mark or edit Bay", 60.0, 60.0)
+  tab.pointer_up()
+  expect tab.count(css("dialog")) == 0
+}

@@ -1,4 +1,5 @@
 // A button over each item of the open page.
+import ../dialogs/dialogs
 import ../drawing/overlay { Over }
 import ../rules/sheet { Sheet }
 import ../session
@@ -17,6 +18,7 @@ pub view Hotspots(sheet: Sheet) {
         aria-pressed={is_selected}
         on.pointerdown={carrying.press(:item(slot.id), event)}
         on.click={session.select(if is_selected { none } else { slot.id })}
+        on.dblclick={dialogs.open_item(slot.id)}
       ></button>
     </Over>
   }

@@ -20,11 +20,9 @@ pub view Inspector(slot: Slot) {
     }
     if slot.filling is :print(print) { <Facts placed={print.placement}/> }
     <div class="actions">
-      if slot.filling is :print(print) {
-        <button class="small" on.click={dialogs.open(:picture(print.placement.picture.id))}>
-          "Mark area…"
-        </button>
-      }
+      <button class="small" on.click={dialogs.open_item(slot.id)}>
+        if slot.filling is :print(_) { "Mark area…" } else { "Edit words…" }
+      </button>
       <SwapMenu item_id={slot.id}/>
       <MoveMenu item_id={slot.id}/>
       <button class="small" on.click={session.apply(:remove_item(slot.id))}>"Take off page"</button>

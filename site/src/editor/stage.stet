@@ -1,5 +1,6 @@
 // The page that's open.
 import icons { Icon }
+import ../dialogs/dialogs
 import ../drawing/overlay { FlagBadges }
 import ../drawing/paper { SheetDrawing }
 import ../session
@@ -17,6 +18,16 @@ pub view Stage() {
       <label>
         <input type="checkbox" role="switch" checked={edit @shows_marks}/>"Marked areas"
       </label>
+      <button
+        class="small add-caption"
+        on.pointerdown={carrying.press(:new_caption, event)}
+        on.click={
+          if carrying.is_plain_click(event) { dialogs.open(:new_caption(:page(@sheet.id))) }
+        }
+      >
+        <Icon name={icons.case_sensitive}/>
+        "Add caption"
+      </button>
       <button
         class="ghost icon small"
         aria-label="Delete this page"

@@ -21,6 +21,8 @@ pub view Tray() {
       <p class="muted">
         "Begin by listing your pictures, each with its name and its size in pixels."
       </p>
+    } else {
+      <p class="muted">"Click a picture to mark what matters in it."</p>
     }
     <ul tabindex="-1">
       for picture in session.album.pictures { <Card picture={picture}/> }
@@ -50,7 +52,7 @@ view Card(picture: Picture) {
       class="plain well"
       aria-label="Mark or edit {picture.name}"
       on.pointerdown={carrying.press(:picture(picture.id), event)}
-      on.click={dialogs.open(:picture(picture.id))}
+      on.click={if carrying.is_plain_click(event) { dialogs.open(:picture(picture.id)) }}
     >
       <Thumbnail
         picture={picture}
