@@ -37,6 +37,10 @@ view TopBar() {
       >
         <Icon name={icons.redo_2}/>
       </button>
+      <button id="setup" data-tip="Title, paper and resolution" on.click={dialogs.open(:setup)}>
+        <Icon name={icons.settings_2}/>
+        "{session.album.setup.paper.label} · {session.album.setup.dpi} dpi"
+      </button>
     </div>
   </header>
 }

@@ -5,9 +5,11 @@ import ../session
 import ./add_pictures { AddPictures }
 import ./edit_caption { EditCaption }
 import ./edit_picture { EditPicture }
+import ./edit_setup { EditSetup }
 
 pub type Kind =
   | add_pictures
+  | setup
   | picture(id: Int)
   | new_caption(to: Destination)
   | caption(item_id: Int, caption: Caption)
@@ -36,6 +38,7 @@ pub view OpenDialog() {
 
   match kind {
     :add_pictures => <AddPictures on.close={close()}/>
+    :setup => <EditSetup album={session.album} on.close={close()}/>
     :new_caption(to) => <EditCaption
       caption={Caption { text: "" }}
       on.save={finish(:add_item(:caption(value), to))}

@@ -25,8 +25,7 @@ pub type Change =
   | move_page(id: Int, to_index: Size)
   | remove_page(id: Int)
   | place_the_rest
-  | set_up(Setup)
-  | retitle(Text)
+  | set_up(title: Text, setup: Setup)
 
 pub type Refusal = page_is_full | name_is_taken(Text) | is_gone
 
@@ -48,11 +47,10 @@ pub fn changed(before: Album, change: Change) -> Album fails Refusal {
     :move_page(id, to_index) => move_page(edit album, id, to_index)
     :remove_page(id) => remove_page(edit album, id)
     :place_the_rest => place_the_rest(edit album)
-    :set_up(setup) => album.setup = setup
-    :retitle(title) => album.title = title
+    :set_up(title, setup) => album = Album { ..album, title, setup }
   }
 
-  if change is :update_picture(_) | :rewrite_caption(_, _) | :set_up(_) {
+  if change is :update_picture(_) | :rewrite_caption(_, _) | :set_up(_, _) {
     refresh(edit album, before)
   }
 
