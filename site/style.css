@@ -31,3 +31,16 @@ h2 { font-size: 19px; }
 .flag.repeated { background: var(--repeated); }
 
 .drop-target { outline: 3px dashed var(--star); outline-offset: 3px; }
+
+.output .legend { margin-top: 14px; font-size: 13px; }
+
+@media screen {
+  .output { max-width: 1240px; margin: 0 auto; padding: 24px clamp(14px, 3vw, 32px); }
+}
+
+@media print {
+  .screen-only { display: none !important; }
+  .output { print-color-adjust: exact; }
+}
+
+@page { size: landscape; margin: 12mm; }

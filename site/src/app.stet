@@ -1,14 +1,30 @@
 import icons { Icon }
+import widgets/tabs
 import widgets/toasts
 import widgets/tooltips
 import ./dialogs/dialogs
 import ./editor/editor { Editor }
+import ./output/crops { CropList }
 import ./session
+
+table Screen | label: Str {
+  arrange    | "Arrange"
+  crop_list  | "Crop list"
+}
+
+var screen = Screen.arrange
 
 view Page() {
   <div class="app">
     <TopBar/>
-    <main><Editor/></main>
+    <main>
+      <tabs.Panel id="screens" class="screen">
+        match @screen {
+          :arrange => <Editor/>
+          :crop_list => <CropList/>
+        }
+      </tabs.Panel>
+    </main>
     <dialogs.OpenDialog/>
     <toasts.ToastList/>
     <tooltips.Tooltips/>
@@ -16,8 +32,18 @@ view Page() {
 }
 
 view TopBar() {
-  <header>
+  <header class="screen-only">
     <h1><Icon name={icons.book_image}/><span>{session.album.title}</span></h1>
+    <tabs.Tabs
+      id="screens"
+      class="screens"
+      aria-label="Screens"
+      items={Screen.all}
+      selected={@screen}
+      on.select={@screen = value}
+    >
+      view label(tab) { {tab.label} }
+    </tabs.Tabs>
     <div class="tools">
       <button
         class="ghost icon"

@@ -31,7 +31,7 @@ pub type Refusal = page_is_full | name_is_taken(Text) | is_gone
 
 // Returns the album as it is after a change, with any page that the change affects planned again.
 pub fn changed(before: Album, change: Change) -> Album fails Refusal {
-  var album = before
+  var album = copy before
   match change {
     :add_pictures(pictures) => for picture in pictures { add_picture(edit album, picture) }
     :update_picture(picture) => update_picture(edit album, picture)

@@ -1,0 +1,66 @@
+// The crop list, to read, print or download.
+import icons { Icon }
+import extra/data_table { column }
+import ../downloads { download }
+import ../rules/crop_list { Entry, entries, to_csv }
+import ../rules/phrases { size_in_mm }
+import ../rules/rect { in_mm }
+import ../session
+import ./summary { Summary }
+
+pub view CropList() {
+  live rows = session.sheets.flat_map(sheet => entries(sheet))
+  live columns = [
+    column("page", "Place"),
+    column("name", "Picture"),
+    column("original.width", "Original"),
+    column("crop.x", "Crop from", sortable: false),
+    column("crop.width", "Crop size"),
+    column("frame.x", "On page at", sortable: false),
+    column("frame.width", "Printed size"),
+    column("dpi", "Dpi", numeric: true),
+    column("is_coarse", "Flags", sortable: false),
+  ]
+  live table = data_table.table(@rows, row => row.label, @columns, is_paged: false)
+
+  <div class="output">
+    <Summary title="Crop list">
+      <button on.click={Window.print()}><Icon name={icons.printer}/>"Print"</button>
+      <button
+        class="primary"
+        disabled={@rows.is_empty()}
+        on.click={download(" crop list.csv", to_csv(@rows))}
+      >
+        <Icon name={icons.download}/>
+        "Download CSV"
+      </button>
+    </Summary>
+    <data_table.Table
+      table={@table}
+      label="Crops"
+      empty="Put a picture on a page, and its crop will be listed here."
+    >
+      view cell(row, field) { <Cell row={row} field={field}/> }
+    </data_table.Table>
+    <p class="muted legend">
+      "Positions are across and then down, from the top left corner of the upright picture or of the page."
+    </p>
+  </div>
+}
+
+view Cell(row: Entry, field: Str) {
+  match field {
+    "page" => <strong>{row.label}</strong>
+    "name" => "{row.name}"
+    "original.width" => "{row.original.width} × {row.original.height} px"
+    "crop.x" => "{row.crop.x}, {row.crop.y}"
+    "crop.width" => "{row.crop.width} × {row.crop.height} px"
+    "frame.x" => "{in_mm(row.frame.x).to_fixed(1)}, {in_mm(row.frame.y).to_fixed(1)} mm"
+    "frame.width" => "{size_in_mm(row.frame)}"
+    "dpi" => "{row.dpi}"
+    else => {
+      if row.is_coarse { <span class="flag">"Coarse"</span> " " }
+      if row.is_repeated { <span class="flag repeated">"Repeat"</span> }
+    }
+  }
+}

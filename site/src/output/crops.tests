@@ -1,0 +1,52 @@
+import test_tabs { BrowserTab, css, role }
+import ../helpers { open_simple_album, put }
+
+with test_tabs
+
+// Page 1 has Bay above Scan, Bay fills page 2, and Gran fills page 3.
+fn open_crop_list() -> BrowserTab {
+  tab = open_simple_album()
+  put(tab, ["Bay", "Scan"])
+  tab.click("New page")
+  put(tab, ["Bay"])
+  tab.click(css(".offer:nth-child(2)"))
+  tab.click("Make pages for 1 unused picture")
+  tab.click(role(:tab, "Crop list"))
+  tab
+}
+
+test "the table has every placement, with its figures and flags" {
+  tab = open_crop_list()
+  expect tab.texts(role(:cell)).chunks(9).map(row => row.join("|")) == [
+    "1A|Bay|4000 × 2000 px|0, 0|4000 × 2000 px|5.0, 5.0 mm|200.0 × 100.0 mm|508|Repeat",
+    "1B|Scan|2000 × 1000 px|0, 0|2000 × 1000 px|5.0, 105.0 mm|200.0 × 100.0 mm|254|Coarse",
+    "2A|Bay|4000 × 2000 px|2000, 0|2000 × 2000 px|5.0, 5.0 mm|200.0 × 200.0 mm|254|Coarse Repeat",
+    "3A|Gran|4000 × 4000 px|0, 0|4000 × 4000 px|5.0, 5.0 mm|200.0 × 200.0 mm|508|",
+  ]
+  expect tab.texts(css(".tallies span")) == ["2 coarse prints", "1 repeated picture"]
+}
+
+test "the file for the printer says the same" {
+  tab = open_crop_list()
+  tab.click("Download CSV")
+  file = tab.downloads()[0]
+  expect file.name == "Our album crop list.csv"
+  expect file.body.starts_with("\u{feff}")
+  expect file.text().lines() == [
+    "Page,Place,Picture,Original width (px),Original height (px),"
+      + "Crop left (px),Crop top (px),Crop width (px),Crop height (px),Left on page (mm),"
+      + "Top on page (mm),Printed width (mm),Printed height (mm),Resolution (dpi),Flags",
+    "1,1A,Bay,4000,2000,0,0,4000,2000,5.00,5.00,200.00,100.00,508,Repeat",
+    "1,1B,Scan,2000,1000,0,0,2000,1000,5.00,105.00,200.00,100.00,254,Coarse",
+    "2,2A,Bay,4000,2000,2000,0,2000,2000,5.00,5.00,200.00,200.00,254,Coarse and repeat",
+    "3,3A,Gran,4000,4000,0,0,4000,4000,5.00,5.00,200.00,200.00,508,",
+  ]
+}
+
+test "an empty list says what to do" {
+  tab = open_simple_album()
+  tab.click(role(:tab, "Crop list"))
+  expect tab.is_visible("Put a picture on a page, and its crop will be listed here.")
+  expect tab.is_disabled("Download CSV")
+  expect tab.texts(css(".tallies span")) == ["Nothing is flagged", "3 unused pictures"]
+}

@@ -1,0 +1,41 @@
+// The heading of something that goes to the printer, with what's still to be checked.
+import ../session
+
+pub view Summary(title: Str, children: view(), ...header) {
+  live setup = session.album.setup
+  live flags = session.sheets.flat_map(sheet => sheet.slots.flat_map(slot => slot.flags()))
+  live coarse = @flags.count(flag => flag == :coarse)
+  live overflowing = @flags.count(flag => flag == :overflowing)
+  live repeated = session.album.pictures.count(picture => session.album.uses(picture.id) > 1)
+  live unplaced = session.album.unplaced().size
+
+  <header ...>
+    <div class="about">
+      <h2>{title}</h2>
+      <p class="muted">
+        "{session.album.title} · {session.sheets.size.with_noun("page", "pages")} of "
+        "{@setup.paper.width_mm} × {@setup.paper.height_mm} mm · {@setup.dpi} dpi"
+      </p>
+      <p class="tallies">
+        if @coarse > 0 {
+          <span class="flag">{@coarse.with_noun("coarse print", "coarse prints")}</span>
+        }
+        if @repeated > 0 {
+          <span class="flag repeated">
+            {@repeated.with_noun("repeated picture", "repeated pictures")}
+          </span>
+        }
+        if @overflowing > 0 {
+          <span class="flag">
+            {@overflowing.with_noun("caption doesn't fit", "captions don't fit")}
+          </span>
+        }
+        if @flags.is_empty() { <span class="badge success">"Nothing is flagged"</span> }
+        if @unplaced > 0 {
+          <span class="badge">{@unplaced.with_noun("unused picture", "unused pictures")}</span>
+        }
+      </p>
+    </div>
+    <div class="row screen-only">children()</div>
+  </header>
+}

@@ -1,0 +1,87 @@
+// The list that tells the printer which pixels of which picture go where.
+import csv
+import fields
+import ./rect { Rect, in_mm }
+import ./sheet { Print, Sheet, Slot }
+
+const headings: List<Text> = [
+  "Page", "Place", "Picture", "Original width (px)", "Original height (px)",
+  "Crop left (px)", "Crop top (px)", "Crop width (px)", "Crop height (px)",
+  "Left on page (mm)", "Top on page (mm)", "Printed width (mm)", "Printed height (mm)",
+  "Resolution (dpi)", "Flags",
+]
+
+// Without this, Excel garbles any name that isn't plain ASCII.
+const byte_order_mark = "\u{feff}"
+
+pub data Entry is fields.Fields {
+  page: Int,
+  label: Text,
+  name: Text,
+  original: Rect,
+  crop: Rect,
+  frame: Rect,
+  dpi: Int,
+  is_coarse: Bool,
+  is_repeated: Bool,
+}
+
+pub fn entries(sheet: Sheet) -> List<Entry> {
+  claim result.size == sheet.slots.count(slot => slot.filling is :print(_))
+
+  var found = List<Entry>()
+  for slot in sheet.slots {
+    if slot.filling is :print(print) { found.push(entry(sheet.number, slot.label, print)) }
+  }
+
+  found
+}
+
+// The rules are claimed again here, since these are the figures that the printer gets.
+fn entry(page: Int, label: Str, print: Print) -> Entry {
+  claim result.original == print.placement.picture.bounds()
+    and result.original.contains(result.crop)
+  claim if print.placement.picture.mark is some(mark) { result.crop.contains(mark) }
+  claim result.frame.width * result.crop.height == result.frame.height * result.crop.width
+  claim result.is_coarse == print.is_coarse and result.is_repeated == print.is_repeated
+
+  Print { placement, is_coarse, is_repeated } = print
+  Entry {
+    page,
+    label,
+    name: placement.picture.name,
+    original: placement.picture.bounds(),
+    crop: placement.crop,
+    frame: placement.frame,
+    dpi: placement.dpi(),
+    is_coarse,
+    is_repeated,
+  }
+}
+
+table flag_text(is_coarse: Bool, is_repeated: Bool) -> Str {
+  true  | true  => "Coarse and repeat"
+  true  | false => "Coarse"
+  false | true  => "Repeat"
+  false | false => ""
+}
+
+pub fn to_csv(list: [Entry]) -> Text {
+  var writer = csv.Writer.for_people(',', columns: [:general, :general, :words])
+  writer.write_row(headings)
+  for row in list {
+    Entry { original, crop, frame, .. } = row
+    pixels = [original.width, original.height, crop.x, crop.y, crop.width, crop.height]
+    for cell in ["{row.page}", row.label, row.name] { writer.write_cell(cell) }
+    for count in pixels { writer.write_cell("{count}") }
+    for length in [frame.x, frame.y, frame.width, frame.height] {
+      writer.write_cell(in_mm(length).to_fixed(2))
+    }
+
+    writer.write_cell("{row.dpi}")
+    writer.write_cell(flag_text(row.is_coarse, row.is_repeated))
+    writer.end_row()
+  }
+
+  byte_order_mark + writer.take_text()
+}
