@@ -5,10 +5,12 @@ import widgets/tooltips
 import ./dialogs/dialogs
 import ./editor/editor { Editor }
 import ./output/crops { CropList }
+import ./output/proofs { Proofs }
 import ./session
 
 table Screen | label: Str {
   arrange    | "Arrange"
+  proofs     | "Proofs"
   crop_list  | "Crop list"
 }
 
@@ -21,6 +23,7 @@ view Page() {
       <tabs.Panel id="screens" class="screen">
         match @screen {
           :arrange => <Editor/>
+          :proofs => <Proofs/>
           :crop_list => <CropList/>
         }
       </tabs.Panel>

@@ -1,0 +1,50 @@
+// A proof of each page. Printed, each is a sheet of its own, with the page at its true size.
+import icons { Icon }
+import ../drawing/overlay { FlagBadges, Over }
+import ../drawing/paper { SheetDrawing }
+import ../rules/crop_list { entries }
+import ../rules/sheet { Sheet }
+import ../session
+import ./summary { Summary }
+
+pub view Proofs() {
+  <div class="output">
+    <Summary title="Page proofs" class="screen-only">
+      <button class="primary" on.click={Window.print()}>
+        <Icon name={icons.printer}/>"Print or save as PDF"
+      </button>
+    </Summary>
+    <div class="proofs">
+      for sheet in session.sheets { <Proof sheet={sheet}/> }
+    </div>
+  </div>
+}
+
+view Proof(sheet: Sheet) {
+  live prints = entries(sheet)
+
+  <figure class="proof paper-{sheet.paper.name}" style.--paper-width={sheet.paper.width_mm}>
+    <div class="trim">
+      <SheetDrawing sheet={sheet} shows_marks={true}/>
+      for print in @prints key print.label {
+        <Over area={print.frame} paper={sheet.paper}><span class="place">{print.label}</span></Over>
+      }
+      <FlagBadges sheet={sheet}/>
+    </div>
+    <figcaption>
+      <h3>
+        "Page {sheet.number} of {session.sheets.size} "
+        <small>"{sheet.paper.width_mm} × {sheet.paper.height_mm} mm · {session.album.title}"</small>
+      </h3>
+      <ul>
+        for print in @prints key print.label {
+          crop = print.crop
+          <li>
+            <span><b>{print.label}</b>" {print.name}"</span>
+            <small>"{crop.width} × {crop.height} from {crop.x}, {crop.y} · {print.dpi} dpi"</small>
+          </li>
+        }
+      </ul>
+    </figcaption>
+  </figure>
+}

@@ -1,0 +1,32 @@
+import test_tabs { css, role }
+import ../helpers { open_simple_album, prints, put }
+
+with test_tabs
+
+test "each proof shows its own page, with its labels, crops and flags" {
+  tab = open_simple_album()
+  put(tab, ["Bay", "Scan"])
+  tab.click("New page")
+  put(tab, ["Bay"])
+  tab.click(css(".offer:nth-child(2)"))
+  tab.click(role(:tab, "Proofs"))
+  expect prints(tab, within: ".proof:nth-child(2)") == ["2000 0 2000 2000 at 5 5 200 200"]
+  expect tab.attribute(css(".proof:nth-child(2) .mark"), "x") == "3000"
+  expect tab.texts(css(".place")) == ["1A", "1B", "2A"]
+  expect tab.texts(css(".proof .flag")) == ["Repeat", "254 dpi", "254 dpi", "Repeat"]
+  expect tab.texts(css(".proof li span")) == ["1A Bay", "1B Scan", "2A Bay"]
+  expect tab.texts(css(".proof li small")) == [
+    "4000 × 2000 from 0, 0 · 508 dpi",
+    "2000 × 1000 from 0, 0 · 254 dpi",
+    "2000 × 2000 from 2000, 0 · 254 dpi",
+  ]
+}
+
+test "on paper, a proof is at its true size, without the controls" {
+  tab = open_simple_album()
+  tab.click(role(:tab, "Proofs"))
+  expect tab.is_visible("Print or save as PDF")
+  tab.set_printing(true)
+  expect (tab.bounding_box(css(".sheet")).width / 96.0 * 25.4).to_fixed(1) == "210.0"
+  expect not tab.is_visible("Print or save as PDF")
+}
