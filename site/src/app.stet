@@ -1,7 +1,9 @@
 import icons { Icon }
+import widgets/dialog
 import widgets/tabs
 import widgets/toasts
 import widgets/tooltips
+import ./album_files { AlbumButtons }
 import ./dialogs/dialogs
 import ./editor/editor { Editor }
 import ./output/crops { CropList }
@@ -19,6 +21,11 @@ var screen = Screen.arrange
 view Page() {
   <div class="app">
     <TopBar/>
+    if session.is_unreadable {
+      <p class="alert warning">
+        "The album that this browser saved can't be read, so here is the sample."
+      </p>
+    }
     <main>
       <tabs.Panel id="screens" class="screen">
         match @screen {
@@ -29,6 +36,7 @@ view Page() {
       </tabs.Panel>
     </main>
     <dialogs.OpenDialog/>
+    <dialog.ConfirmDialog/>
     <toasts.ToastList/>
     <tooltips.Tooltips/>
   </div>
@@ -66,9 +74,13 @@ view TopBar() {
       >
         <Icon name={icons.redo_2}/>
       </button>
+      <AlbumButtons/>
       <button id="setup" data-tip="Title, paper and resolution" on.click={dialogs.open(:setup)}>
         <Icon name={icons.settings_2}/>
-        "{session.album.setup.paper.label} · {session.album.setup.dpi} dpi"
+        <span>
+          <span class="wide-only">"{session.album.setup.paper.label} · "</span>
+          "{session.album.setup.dpi} dpi"
+        </span>
       </button>
     </div>
   </header>

@@ -19,6 +19,7 @@ live saved =
   storage.slot("album", sample, from_text: read_album, on.outside_change: @history.clear())
 
 pub live album = @saved.value
+pub live is_unreadable = @saved.is_unreadable
 pub live sheets = sheet.sheets(@album)
 pub live page_index = @album.pages.find_where(page => page.id == @open_page_id) else 0
 pub live page = @album.pages[@page_index]
