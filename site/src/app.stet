@@ -6,6 +6,7 @@ import widgets/tooltips
 import ./album_files { AlbumButtons }
 import ./dialogs/dialogs
 import ./editor/editor { Editor }
+import ./editor/keys
 import ./output/crops { CropList }
 import ./output/proofs { Proofs }
 import ./session
@@ -18,8 +19,14 @@ table Screen | label: Str {
 
 var screen = Screen.arrange
 
+// The selection is dropped, so that Delete can't remove something that's out of sight.
+fn show(chosen: Screen) {
+  @screen = chosen
+  session.select(none)
+}
+
 view Page() {
-  <div class="app">
+  <div class="app" on.keydown={keys.press(event)}>
     <TopBar/>
     if session.is_unreadable {
       <p class="alert warning">
@@ -51,7 +58,7 @@ view TopBar() {
       aria-label="Screens"
       items={Screen.all}
       selected={@screen}
-      on.select={@screen = value}
+      on.select={show(value)}
     >
       view label(tab) { {tab.label} }
     </tabs.Tabs>

@@ -1,4 +1,4 @@
-import test_tabs { css, open_tab }
+import test_tabs { css, open_tab, role }
 import ./helpers { open_simple_album, prints, put }
 
 with test_tabs
@@ -26,4 +26,24 @@ test "two tabs share the album, and neither can undo the other's work" {
   put(tab, ["Bay"])
   put(other, ["Scan"])
   expect prints(tab).size == 2 and tab.is_disabled("Undo")
+}
+
+test "the keys take an item off, undo that and turn the pages" {
+  tab = open_simple_album()
+  put(tab, ["Gran"])
+  tab.click("1A: Gran")
+  tab.press("delete")
+  expect prints(tab).is_empty()
+  tab.press("ctrl+z")
+  tab.click("New page")
+  tab.press("[")
+  expect tab.is_visible("Page 1 of 2") and prints(tab).size == 1
+  tab.click(role(:tab, "Proofs"))
+  tab.press("delete")
+  expect tab.count(css(".print")) == 1
+}
+
+test "clicking and typing at random breaks nothing" {
+  set_time_limit(120s)
+  open_tab("/").run_random_steps(120)
 }

@@ -6,6 +6,7 @@ import ../drawing/paper { SheetDrawing }
 import ../session
 import ./carrying
 import ./hotspots { Hotspots }
+import ./keys { KeysButton }
 import ./seams
 
 pub view Stage() {
@@ -36,6 +37,7 @@ pub view Stage() {
       >
         <Icon name={icons.trash_2}/>
       </button>
+      <KeysButton/>
     </header>
     <div class="desk">
       <div
