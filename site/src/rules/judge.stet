@@ -9,7 +9,7 @@ import ./setup { Setup }
 const favorite_weight = 2.6
 
 // This outweighs every matter of taste.
-const unacceptable = 20.0
+pub const unacceptable = 20.0
 
 const shortest_side = 12 * millimeter
 
@@ -87,4 +87,14 @@ pub fn favorites_lead(pieces: [Piece], cells: [Rect]) -> Bool {
   }
 
   favorites.all(area => area >= 1.2 * largest_other)
+}
+
+pub fn all_sharp(pieces: [Piece], cells: [Rect], setup: Setup) -> Bool {
+  for index, piece in pieces {
+    if piece is :picture(picture) and place(picture, cells[index]).is_below(setup.dpi) {
+      return false
+    }
+  }
+
+  true
 }

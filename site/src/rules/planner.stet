@@ -55,23 +55,43 @@ fn best_layouts(brief: Brief) -> List<Layout> {
   fair = trials.filter(trial => judge.favorites_lead(trial.pieces, trial.layout.cells(setup)))
   if not fair.is_empty() { trials = fair }
   trials.sort_with((a, b) => a.cost < b.cost)
-  varied(trials, setup)
+  var chosen = varied(trials, setup)
+  if not chosen.any(trial => trial.is_sharp(setup)) and trials[0].sharpened(setup) is some(sharp) {
+    chosen.truncate(max_offers - 1)
+    chosen.push(sharp)
+  }
+
+  chosen.map(trial => trial.layout)
+}
+
+fn Trial.is_sharp(self, setup: Setup) -> Bool {
+  judge.all_sharp(@pieces, @layout.cells(setup), setup)
+}
+
+// The same arrangement, shrunk until nothing in it is coarse, unless that would spoil it.
+fn Trial.sharpened(self, setup: Setup) -> Trial? {
+  var trial = self
+  while not trial.is_sharp(setup) {
+    trial.layout.width = trial.layout.width * 49 / 50
+    trial.layout.height = trial.layout.height * 49 / 50
+  }
+
+  trial.cost = cost_of(trial.layout, @pieces, setup)
+  if trial.cost < judge.unacceptable / F64(@pieces.size) { trial } else { none }
 }
 
 // Leaves out what looks like an earlier arrangement, and what's far worse than the best. It's more
 // forgiving of the second, so that there's usually a choice.
-fn varied(ranked: [Trial], setup: Setup) -> List<Layout> {
-  var layouts = List<Layout>()
+fn varied(ranked: [Trial], setup: Setup) -> List<Trial> {
+  var chosen = List<Trial>()
   for trial in ranked {
-    tolerance = if layouts.size < 2 { 5.0 } else { 1.0 }
-    if layouts.size == max_offers or trial.cost > ranked[0].cost + tolerance { break }
+    tolerance = if chosen.size < 2 { 5.0 } else { 1.0 }
+    if chosen.size == max_offers or trial.cost > ranked[0].cost + tolerance { break }
     cells = trial.layout.cells(setup)
-    if not layouts.any(other => look_alike(cells, other.cells(setup))) {
-      layouts.push(trial.layout)
-    }
+    if not chosen.any(other => look_alike(cells, other.layout.cells(setup))) { chosen.push(trial) }
   }
 
-  layouts
+  chosen
 }
 
 fn look_alike(cells: [Rect], others: [Rect]) -> Bool {

@@ -64,6 +64,20 @@ test "a small scan is given a cell in which it prints sharply" {
   expect not placements(best, pictures, tight).any(placed => placed.is_below(300))
 }
 
+test "one offer is small enough for a favorite scan to print sharply" {
+  shots = [
+    Shot { camera: :scan, is_favorite: true },
+    Shot { camera: :landscape },
+    Shot { camera: :phone },
+  ]
+  pictures = pictures_of(shots)
+  lowest = offers(brief_for(pictures, Setup {})).filter_map(offer => {
+    placements(offer, pictures, Setup {}).map(placed => placed.dpi()).min()
+  })
+
+  expect lowest[0] < 300 and 300 <= lowest[lowest.size - 1] < 310
+}
+
 test "a long caption is given room for all of its words" {
   caption = Caption { text: "We walked along the shore until the tide came in. ".repeat(6) }
   photos = brief_for(pictures_of(List.filled(4, Shot { camera: :phone })), tight)
