@@ -1,12 +1,8 @@
 .sheet { display: block; width: 100%; height: auto; background: #fff; }
 
-.mark {
-  fill: none;
-  stroke: #fff;
-  stroke-width: 1.5;
-  stroke-dasharray: 5 4;
-  vector-effect: non-scaling-stroke;
-}
+.mark, .mark-backing { fill: none; stroke-width: 1.5; vector-effect: non-scaling-stroke; }
+.mark { stroke: #fff; stroke-dasharray: 5 4; }
+.mark-backing { stroke: #0003; }
 
 text {
   fill: #38322c;

@@ -34,6 +34,7 @@ pub view Cropped(placement: Placement, shows_mark: Bool) {
   >
     <Placeholder picture={placement.picture}/>
     if shows_mark and placement.picture.mark is some(mark) {
+      <rect class="mark-backing" x={mark.x} y={mark.y} width={mark.width} height={mark.height}/>
       <rect class="mark" x={mark.x} y={mark.y} width={mark.width} height={mark.height}/>
     }
   </svg>

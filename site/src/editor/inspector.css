@@ -6,3 +6,15 @@ dt { margin: 0; color: var(--muted-foreground); font-weight: 400; }
 dd { margin: 0; text-align: right; font-variant-numeric: tabular-nums; }
 
 .actions { display: grid; grid-template-columns: 1fr 1fr; gap: 6px; }
+
+@media (max-width: 999px) {
+  .inspector {
+    position: fixed;
+    z-index: 5;
+    inset: auto 0 0;
+    padding: 12px 16px 16px;
+    border-radius: 14px 14px 0 0;
+    background: var(--background);
+    box-shadow: 0 -4px 24px #0004;
+  }
+}

@@ -22,7 +22,7 @@ pub view Offers() {
           "Let the planner choose"
         </button>
       } else {
-        "The planner's best is first."
+        "Pick one. The best comes first."
       }
     </p>
     <div class="offers">

@@ -7,6 +7,13 @@ import ../session
 import ./carrying
 
 pub view Strip() {
+  task reveal_open_page {
+    restart on session.page.id
+
+    await next_draw()
+    Window.scroll_into_view("miniature-{session.page.id}")
+  }
+
   <nav class="strip" aria-label="Pages">
     <Sortable
       class="pages"

@@ -12,7 +12,7 @@ pub view CropList() {
   live rows = session.sheets.flat_map(sheet => entries(sheet))
   live columns = [
     column("page", "Place"),
-    column("name", "Picture"),
+    column("name", "Picture", cell_class: "name"),
     column("original.width", "Original"),
     column("crop.x", "Crop from", sortable: false),
     column("crop.width", "Crop size"),
