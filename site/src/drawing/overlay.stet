@@ -24,19 +24,15 @@ fn percent_of(length: Int, whole_mm: Int) -> F64 { 100.0 * in_mm(length) / F64(w
 pub view FlagBadges(sheet: Sheet) {
   for slot in sheet.slots {
     <Over class="flags" area={slot.extent()} paper={sheet.paper}>
-      match slot.filling {
-        :print(print) => {
-          if print.is_coarse {
-            <span class="flag">
-              <Icon name={icons.triangle_alert}/>"{print.placement.dpi()} dpi"
-            </span>
-          }
-          if print.is_repeated {
-            <span class="flag repeated"><Icon name={icons.images}/>"Repeat"</span>
-          }
+      if slot.filling is :print(print) {
+        if print.is_coarse {
+          <span class="flag"><Icon name={icons.triangle_alert}/>"{print.placement.dpi()} dpi"</span>
         }
-        :lettering(lettering) => if not lettering.fits { <span class="flag">"Doesn't fit"</span> }
+        if print.is_repeated {
+          <span class="flag repeated"><Icon name={icons.images}/>"Repeat"</span>
+        }
       }
+      if slot.flags().has(:cramped) { <span class="flag">"Doesn't fit"</span> }
     </Over>
   }
 }

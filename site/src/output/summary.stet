@@ -5,7 +5,7 @@ pub view Summary(title: Str, children: view(), ...header) {
   live setup = session.album.setup
   live flags = session.sheets.flat_map(sheet => sheet.slots.flat_map(slot => slot.flags()))
   live coarse = @flags.count(flag => flag == :coarse)
-  live overflowing = @flags.count(flag => flag == :overflowing)
+  live cramped = @flags.count(flag => flag == :cramped)
   live repeated = session.album.pictures.count(picture => session.album.uses(picture.id) > 1)
   live unplaced = session.album.unplaced().size
 
@@ -25,10 +25,8 @@ pub view Summary(title: Str, children: view(), ...header) {
             {@repeated.with_noun("repeated picture", "repeated pictures")}
           </span>
         }
-        if @overflowing > 0 {
-          <span class="flag">
-            {@overflowing.with_noun("caption doesn't fit", "captions don't fit")}
-          </span>
+        if @cramped > 0 {
+          <span class="flag">{@cramped.with_noun("item doesn't fit", "items don't fit")}</span>
         }
         if @flags.is_empty() { <span class="badge success">"Nothing is flagged"</span> }
         if @unplaced > 0 {

@@ -20,6 +20,7 @@ fn series(numbers: [Int]) -> Text {
 
 pub fn explain_flag(flag: Flag, slot: Slot, album: Album) -> Text {
   :print(print) = slot.filling else return "This caption doesn't fit its space."
+  if flag == :cramped { return "This picture has no room. Pick another arrangement." }
   placed = print.placement
   if flag == :repeated { return explain_repeat(album.pages_with(placed.picture.id)) }
   widest = placed.crop.width * inch / album.setup.dpi / millimeter

@@ -4,8 +4,11 @@ import ./album { Album, Page }
 import ./layout { Item }
 import ./lettering { Lettering, Wording }
 import ./placement { Placement, place }
-import ./rect { Rect, inch }
+import ./rect { Rect, inch, millimeter }
 import ./setup { Paper }
+
+// Moving cuts by hand can squeeze a cell below this, where its picture would vanish unnoticed.
+const least_cell_side = 3 * millimeter
 
 pub data Print { placement: Placement, is_coarse: Bool, is_repeated: Bool }
 
@@ -68,7 +71,7 @@ fn fill(album: Album, item: Item, cell: Rect) -> Filling {
   }
 }
 
-pub type Flag = coarse | repeated | overflowing
+pub type Flag = coarse | repeated | cramped
 
 pub fn Slot.flags(self) -> List<Flag> {
   claim result.has(:coarse) == (@filling is :print(print) and print.is_coarse)
@@ -79,8 +82,9 @@ pub fn Slot.flags(self) -> List<Flag> {
     :print(print) => {
       if print.is_coarse { flags.push(:coarse) }
       if print.is_repeated { flags.push(:repeated) }
+      if min(@cell.width, @cell.height) < least_cell_side { flags.push(:cramped) }
     }
-    :lettering(lettering) => if not lettering.fits { flags.push(:overflowing) }
+    :lettering(lettering) => if not lettering.fits { flags.push(:cramped) }
   }
 
   flags

@@ -45,5 +45,11 @@ test "both uses of a picture are flagged, on one page or on two" {
 
 test "a caption that can't fit is flagged" {
   caption = Caption { text: "word ".repeat(4000) }
-  expect flags_of(album_with([[:caption(caption)]])) == ["1A overflowing"]
+  expect flags_of(album_with([[:caption(caption)]])) == ["1A cramped"]
+}
+
+test "a picture that's squeezed to nothing is flagged" {
+  var album = album_with([[:picture(2), :picture(1)]])
+  album.pages[0].layout.cuts[0].share = 0
+  expect flags_of(album) == ["1A cramped"]
 }
