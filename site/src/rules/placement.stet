@@ -24,6 +24,10 @@ pub fn place(picture: Picture, cell: Rect) -> Placement {
   claim result.picture == picture
   claim cell.contains(result.frame)
 
+  // It's as large as it can be, since one more nanometer for each pixel wouldn't fit.
+  claim result.frame.width + result.crop.width > cell.width
+    or result.frame.height + result.crop.height > cell.height
+
   // A picture is trimmed at the sides, or at the top and bottom, but never both.
   claim result.crop.width == picture.width or result.crop.height == picture.height
 

@@ -1,6 +1,7 @@
 // A page as it will be printed, with its flags. The editor, the proofs and the crop list are all
 // made from these.
 import ./album { Album, Page }
+import ./division { comes_before }
 import ./layout { Item }
 import ./lettering { Lettering, Wording }
 import ./placement { Placement, place }
@@ -48,6 +49,12 @@ spec fn shows(sheet: Sheet, page: Page, album: Album) -> Bool {
 // The page may be another arrangement of one of the album's.
 pub fn sheet(album: Album, page: Page, number: Int) -> Sheet {
   claim shows(result, page, album)
+  claim every slot in result.slots { album.setup.printable().contains(slot.cell) }
+  claim every later in 0..result.slots.size {
+    every earlier in 0..later {
+      comes_before(result.slots[earlier].cell, result.slots[later].cell)
+    }
+  }
 
   cells = page.layout.cells(album.setup)
   slots = List.filled_by(cells.size, index => {
