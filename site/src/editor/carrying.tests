@@ -30,6 +30,7 @@ test "a drag that's canceled, or dropped on nothing, changes nothing" {
   tab.point_at(css("#paper"), 50.0, 50.0)
   tab.point_at(css("#paper"), 90.0, 90.0)
   expect tab.texts(css(".carried")) == ["Put on this page"]
+  expect tab.count(css(".drop-target")) == 1 and tab.count(css("#paper.drop-target")) == 1
   tab.press("escape")
   tab.pointer_up()
   expect tab.is_disabled("Undo") and tab.count(css(".carried")) == 0

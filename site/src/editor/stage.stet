@@ -42,7 +42,7 @@ pub view Stage() {
     <div class="desk">
       <div
         id="paper"
-        class.drop-target={carrying.target == some(:paper)}
+        class.drop-target={carrying.target is some(:paper)}
         style.--aspect={F64(@sheet.paper.width_mm) / F64(@sheet.paper.height_mm)}
       >
         <SheetDrawing sheet={@sheet} shows_marks={@shows_marks}/>

@@ -28,7 +28,7 @@ pub view Strip() {
     </Sortable>
     <button
       class="plain new-page"
-      class.drop-target={carrying.target == some(:new_page)}
+      class.drop-target={carrying.target is some(:new_page)}
       on.click={session.apply(:add_page)}
     >
       <Icon name={icons.plus}/>

@@ -9,7 +9,7 @@ import ./carrying
 pub view Tray() {
   live unplaced = session.album.unplaced().size
 
-  <section class="tray" class.drop-target={carrying.target == some(:tray)} aria-label="Pictures">
+  <section class="tray" class.drop-target={carrying.target is some(:tray)} aria-label="Pictures">
     <header>
       <h2>"Pictures " <small class="muted">{session.album.pictures.size}</small></h2>
       <button class="primary small" on.click={dialogs.open(:add_pictures)}>
