@@ -32,7 +32,7 @@ test "the keys take an item off, undo that and turn the pages" {
   tab = open_simple_album()
   put(tab, ["Gran"])
   tab.click("1A: Gran")
-  tab.press("delete")
+  tab.press(each("delete", "backspace"))
   expect prints(tab).is_empty()
   tab.press("ctrl+z")
   tab.click("New page")

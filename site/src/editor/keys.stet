@@ -14,10 +14,13 @@ live commands = [
   Command { id: Shortcut.take_off, label: "Take the selected item off", keys: "delete" },
 ]
 
+// A Mac's Delete key is Backspace to the browser.
+live aliases = [Command { id: Shortcut.take_off, label: "", keys: "backspace" }]
+
 var listener = shortcuts.Listener()
 
 pub fn press(event: KeyEvent) {
-  pressed = @listener.press(event, @commands) else return
+  pressed = @listener.press(event, @commands[..] + @aliases) else return
   match pressed {
     :undo => session.step_back()
     :redo => session.step_forward()
