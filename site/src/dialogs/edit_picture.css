@@ -1,5 +1,7 @@
 .picture { width: 62rem; }
 
+h2 { outline: 0; }
+
 .body { display: grid; grid-template-columns: minmax(0, 1fr) 260px; gap: 20px; }
 
 .easel {

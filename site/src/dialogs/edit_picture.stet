@@ -27,7 +27,7 @@ pub view EditPicture(picture: Picture, on.close) {
   <AlertDialog aria-label="Mark what matters" class="picture" on.close={on.close()}>
     <form on.submit={save()}>
       <hgroup>
-        <h2>"Mark what matters"</h2>
+        <h2 tabindex="-1" autofocus>"Mark what matters"</h2>
         <p>"Drag over the place where your photo's subject is. No crop will cut into it."</p>
       </hgroup>
       <div class="body">
@@ -51,7 +51,7 @@ pub view EditPicture(picture: Picture, on.close) {
           "Remove from album"
         </button>
         <button type="button" on.click={on.close()}>"Cancel"</button>
-        <button class="primary" autofocus disabled={not @is_ready}>"Save"</button>
+        <button class="primary" disabled={not @is_ready}>"Save"</button>
       </footer>
     </form>
   </AlertDialog>

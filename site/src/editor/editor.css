@@ -3,7 +3,7 @@
   grid-template:
     "tray stage side" minmax(0, 1fr)
     "tray strip side" auto
-    / 300px minmax(0, 1fr) 290px;
+    / clamp(256px, 23.5vw, 320px) minmax(0, 1fr) 296px;
   height: 100%;
 }
 

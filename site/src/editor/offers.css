@@ -1,4 +1,5 @@
 .offers { display: grid; grid-template-columns: repeat(auto-fill, minmax(110px, 1fr)); gap: 6px 12px; }
+.offers.tall { grid-template-columns: repeat(auto-fill, minmax(78px, 1fr)); column-gap: 10px; }
 
 .offer { position: relative; display: grid; justify-items: center; gap: 3px; background: none; }
 .offer small { font-size: 12px; color: var(--muted-foreground); }

@@ -10,6 +10,7 @@ import ../session
 pub view Offers() {
   live brief = session.album.brief(session.page.layout.items)
   live offers = planner.offers(@brief)
+  live paper = session.album.setup.paper
 
   <section aria-label="Arrangements">
     <h2>"Arrangements"</h2>
@@ -22,10 +23,10 @@ pub view Offers() {
           "Let the planner choose"
         </button>
       } else {
-        "Pick one. The best comes first."
+        "These crop little and give favorites more room. The best comes first."
       }
     </p>
-    <div class="offers">
+    <div class="offers" class.tall={@paper.height_mm >= @paper.width_mm}>
       for index, layout in @offers key index { <Offer layout={layout} number={index + 1}/> }
     </div>
   </section>
