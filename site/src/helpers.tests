@@ -4,12 +4,12 @@ import ./rules/album { Album }
 import ./rules/changes { changed }
 import ./rules/picture { Picture }
 import ./rules/rect { Rect }
-import ./rules/setup { Setup }
+import ./rules/setup { Paper, Setup }
 
 // An album whose figures can be worked out by hand. Its one page is empty, and has 200 mm each way
 // inside its margins. Bay and Scan each fill half of that exactly, and Gran fills all of it.
-pub fn open_simple_album() -> BrowserTab {
-  blank = Album { ..Album(), setup: Setup { paper: :small_square, margin_mm: 5, gap_mm: 0 } }
+pub fn open_simple_album(paper: Paper = :small_square) -> BrowserTab {
+  blank = Album { ..Album(), setup: Setup { paper, margin_mm: 5, gap_mm: 0 } }
   mark = Rect { x: 3000, y: 200, width: 800, height: 600 }
   album = changed(blank, :add_pictures([
     Picture { id: 0, name: "Bay", width: 4000, height: 2000, mark },

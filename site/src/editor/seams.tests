@@ -39,3 +39,21 @@ test "a cell that's squeezed flat still shows the whole marked area" {
   for _ in 0..20 { tab.press_in("Divider 1", "up") }
   expect prints(tab)[0] == "0 200 4000 600 at 72 5 67 10"
 }
+
+test "on paper that isn't square, the controls lie over the drawing and move with the pointer" {
+  tab = open_simple_album(paper: :a4_portrait)
+  put(tab, ["Bay", "Bay", "Bay"])
+
+  // Each cell is 200 mm by a third of 287, where a whole picture would need 100.
+  expect tab.texts(css(".offer[aria-pressed=true] small")) == ["4% cropped"]
+  paper = tab.bounding_box(css("#paper"))
+  scale = paper.width / 210.0
+  middle = tab.bounding_box("1B: Bay")
+  lengths = [paper.height, middle.x - paper.x, middle.y - paper.y, middle.width, middle.height]
+  expect lengths.map(length => (length / scale).to_fixed(0)) == ["297", "5", "101", "200", "96"]
+  tab.point_at(css("#paper"), 100.0, 100.7 * scale)
+  tab.pointer_down()
+  tab.point_at(css("#paper"), 100.0, 65.0 * scale)
+  tab.pointer_up()
+  expect prints(tab)[0].ends_with("at 5 5 200 60")
+}
