@@ -12,6 +12,8 @@ header { display: flex; align-items: center; justify-content: space-between; pad
 p { margin: 0 16px 8px; font-size: 13px; }
 footer { display: grid; padding: 12px 16px; border-top: 1px solid var(--border); }
 
+footer button { height: auto; padding-block: 6px; white-space: normal; }
+
 ul {
   flex: 1;
   display: grid;
