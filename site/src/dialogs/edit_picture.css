@@ -14,7 +14,13 @@ h2 { outline: 0; }
   container-type: size;
 }
 
-.fields { display: grid; grid-template-columns: repeat(2, minmax(0, 1fr)); align-content: start; gap: 8px; }
+.fields {
+  display: grid;
+  grid-template-columns: repeat(2, minmax(0, 1fr));
+  align-content: start;
+  gap: 8px;
+}
+
 .both { grid-column: 1 / -1; }
 h3 { margin: 8px 0 0; font-size: 13px; color: var(--muted-foreground); }
 

@@ -1,4 +1,9 @@
-.marker { width: min(100cqw, 100cqh * var(--aspect)); cursor: crosshair; touch-action: none; user-select: none; }
+.marker {
+  width: min(100cqw, 100cqh * var(--aspect));
+  cursor: crosshair;
+  touch-action: none;
+  user-select: none;
+}
 
 svg { display: block; width: 100%; height: auto; }
 

@@ -3,9 +3,25 @@
 .scene-night { --sky: #1f2a52; --sun: #f4f0d8; --far: #3a4a7d; --middle: #274560; --near: #1f5350; }
 .scene-snow { --sky: #c9dcf2; --sun: #fffdf0; --far: #8ba3cb; --middle: #d3e0f2; --near: #e9f0fa; }
 .scene-party { --sky: #fbd9d4; --sun: #fff6d6; --far: #f0a9a6; --middle: #a6cfb4; --near: #74b5a0; }
-.scene-highland { --sky: #a9d3ee; --sun: #fffbe0; --far: #6f86b0; --middle: #4f8a73; --near: #8fb86a; }
+
+.scene-highland {
+  --sky: #a9d3ee;
+  --sun: #fffbe0;
+  --far: #6f86b0;
+  --middle: #4f8a73;
+  --near: #8fb86a;
+}
+
 .scene-town { --sky: #fbe6bd; --sun: #fffdf0; --far: #d9805f; --middle: #7fa9b0; --near: #cdb79c; }
-.scene-meadow { --sky: #d3ecdf; --sun: #ffe483; --far: #9ccb8f; --middle: #6db071; --near: #a9cd68; }
+
+.scene-meadow {
+  --sky: #d3ecdf;
+  --sun: #ffe483;
+  --far: #9ccb8f;
+  --middle: #6db071;
+  --near: #a9cd68;
+}
+
 .scene-sepia { --sky: #e6d6b8; --sun: #f7eed8; --far: #bfa780; --middle: #a58b66; --near: #c4ad86; }
 
 .sky { fill: var(--sky); }

@@ -1,4 +1,9 @@
-.offers { display: grid; grid-template-columns: repeat(auto-fill, minmax(110px, 1fr)); gap: 6px 12px; }
+.offers {
+  display: grid;
+  grid-template-columns: repeat(auto-fill, minmax(110px, 1fr));
+  gap: 6px 12px;
+}
+
 .offers.tall { grid-template-columns: repeat(auto-fill, minmax(78px, 1fr)); column-gap: 10px; }
 
 .offer { position: relative; display: grid; justify-items: center; gap: 3px; background: none; }

@@ -1,11 +1,23 @@
-.stage { grid-area: stage; display: flex; flex-direction: column; min-height: 0; background: var(--desk); }
+.stage {
+  grid-area: stage;
+  display: flex;
+  flex-direction: column;
+  min-height: 0;
+  background: var(--desk);
+}
 
 header { display: flex; flex-wrap: wrap; align-items: center; gap: 8px 14px; padding: 12px 20px 0; }
 h2 { margin-right: auto; }
 .add-caption { background: var(--background); }
 
 .desk { flex: 1; display: grid; place-items: center; margin: 14px 24px; container-type: size; }
-.hint { margin: 0 20px 12px; color: var(--muted-foreground); font-size: 12.5px; text-align: center; }
+
+.hint {
+  margin: 0 20px 12px;
+  color: var(--muted-foreground);
+  font-size: 12.5px;
+  text-align: center;
+}
 
 #paper {
   position: relative;

@@ -10,11 +10,31 @@
 }
 
 .strip :global(ul) { display: flex; flex: none; flex-wrap: nowrap; gap: 14px; }
-.strip :global(li) { position: relative; padding: 0; border: 0; background: none; box-shadow: none; }
-.strip :global(li > button:not(.miniature)) { position: absolute; z-index: 1; bottom: 0; left: -8px; scale: 0.8; }
+
+.strip :global(li) {
+  position: relative;
+  padding: 0;
+  border: 0;
+  background: none;
+  box-shadow: none;
+}
+
+.strip :global(li > button:not(.miniature)) {
+  position: absolute;
+  z-index: 1;
+  bottom: 0;
+  left: -8px;
+  scale: 0.8;
+}
 
 .miniature { position: relative; display: block; text-align: center; }
-.miniature :global(.sheet) { width: auto; height: 68px; box-shadow: 0 0 0 1px var(--border), 0 1px 3px #0003; }
+
+.miniature :global(.sheet) {
+  width: auto;
+  height: 68px;
+  box-shadow: 0 0 0 1px var(--border), 0 1px 3px #0003;
+}
+
 .miniature[aria-current="true"] :global(.sheet) { box-shadow: 0 0 0 3px var(--primary); }
 .page-number { font-size: 12px; line-height: 26px; color: var(--muted-foreground); }
 

@@ -8,7 +8,13 @@
 
 .tray.drop-target { outline-offset: -6px; }
 
-header { display: flex; align-items: center; justify-content: space-between; padding: 12px 16px 8px; }
+header {
+  display: flex;
+  align-items: center;
+  justify-content: space-between;
+  padding: 12px 16px 8px;
+}
+
 p { margin: 0 16px 8px; font-size: 13px; }
 footer { display: grid; padding: 12px 16px; border-top: 1px solid var(--border); }
 
@@ -26,9 +32,31 @@ ul {
   list-style: none;
 }
 
-.picture-card { position: relative; margin: 0; font-size: 12.5px; line-height: 1.35; user-select: none; }
-strong { display: block; margin-top: 4px; overflow: hidden; font-weight: 500; text-overflow: ellipsis; white-space: nowrap; }
-.picture-card small { display: flex; flex-wrap: wrap; justify-content: space-between; font-size: 11px; color: var(--muted-foreground); }
+.picture-card {
+  position: relative;
+  margin: 0;
+  font-size: 12.5px;
+  line-height: 1.35;
+  user-select: none;
+}
+
+strong {
+  display: block;
+  margin-top: 4px;
+  overflow: hidden;
+  font-weight: 500;
+  text-overflow: ellipsis;
+  white-space: nowrap;
+}
+
+.picture-card small {
+  display: flex;
+  flex-wrap: wrap;
+  justify-content: space-between;
+  font-size: 11px;
+  color: var(--muted-foreground);
+}
+
 .unused { color: var(--primary-text); font-weight: 600; }
 .repeated { padding: 0 5px; border-radius: 8px; background: var(--repeated); color: #fff; }
 

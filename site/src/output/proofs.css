@@ -3,27 +3,58 @@
 .trim { position: relative; outline: 0.5px solid #d8d2c8; }
 
 /* The trim marks are the ends of four lines, whose middles are hidden behind the page. */
-.trim::before, .trim::after { content: ""; position: absolute; z-index: -1; border: 0 solid #38322c; }
+.trim::before, .trim::after {
+  content: "";
+  position: absolute;
+  z-index: -1;
+  border: 0 solid #38322c;
+}
+
 .trim::before { inset: 0 -4mm; border-block-width: 0.5px; }
 .trim::after { inset: -4mm 0; border-inline-width: 0.5px; }
 .proof { isolation: isolate; }
 
-.place { position: absolute; padding: 0 5px; background: #38322c; color: #fff; font-size: 11px; font-weight: 600; }
+.place {
+  position: absolute;
+  padding: 0 5px;
+  background: #38322c;
+  color: #fff;
+  font-size: 11px;
+  font-weight: 600;
+}
 
 h3, li > * { overflow: hidden; text-overflow: ellipsis; white-space: nowrap; }
 h3 { margin: 6mm 0 2mm; font: 17px/1.3 var(--font-heading); }
 h3 small { margin-left: 8px; }
 small { color: #6f675d; font: 11px/1.3 var(--font-sans); }
 
-ul { display: grid; grid-template-columns: repeat(auto-fill, minmax(220px, 1fr)); gap: 5px 12px; margin: 0; padding: 0; }
+ul {
+  display: grid;
+  grid-template-columns: repeat(auto-fill, minmax(220px, 1fr));
+  gap: 5px 12px;
+  margin: 0;
+  padding: 0;
+}
+
 li { display: grid; margin: 0; font-size: 12px; line-height: 1.3; }
 
 @media screen {
-  .proofs { display: grid; grid-template-columns: repeat(auto-fill, minmax(min(100%, 460px), 1fr)); gap: 28px; }
+  .proofs {
+    display: grid;
+    grid-template-columns: repeat(auto-fill, minmax(min(100%, 460px), 1fr));
+    gap: 28px;
+  }
+
   .proof { padding: 28px 28px 20px; box-shadow: var(--paper-shadow); }
 }
 
 @media print {
-  .proof { width: calc(var(--paper-width) * 1mm + 12mm); margin: 0 auto; padding: 6mm 6mm 0; break-inside: avoid; }
+  .proof {
+    width: calc(var(--paper-width) * 1mm + 12mm);
+    margin: 0 auto;
+    padding: 6mm 6mm 0;
+    break-inside: avoid;
+  }
+
   .proof + .proof { break-before: page; }
 }
