@@ -15,6 +15,9 @@ pub fn Rect.bottom(self) -> Int { @y + @height }
 pub fn Rect.area(self) -> F64 { F64(@width) * F64(@height) }
 
 pub fn Rect.contains(self, inner: Rect) -> Bool {
+  claim result
+    == (@x <= inner.x <= @x + @width - inner.width and @y <= inner.y <= @y + @height - inner.height)
+
   @x <= inner.x and inner.right() <= @right() and @y <= inner.y and inner.bottom() <= @bottom()
 }
 

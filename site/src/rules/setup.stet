@@ -30,9 +30,25 @@ pub fn Paper.bounds(self) -> Rect {
   Rect { x: 0, y: 0, width: @width_mm * millimeter, height: @height_mm * millimeter }
 }
 
+// The nanometers of paper that are left of an area, above it, right of it and below it. This shares
+// nothing with the code that lays a page out.
+spec fn borders(area: Rect, paper: Paper) -> [Int] {
+  [
+    area.x,
+    area.y,
+    paper.width_mm * 1_000_000 - (area.x + area.width),
+    paper.height_mm * 1_000_000 - (area.y + area.height),
+  ]
+}
+
+pub spec fn is_inside_margins(area: Rect, setup: Setup) -> Bool {
+  every border in borders(area, setup.paper) { border >= setup.margin_mm * 1_000_000 }
+}
+
 // The part of the paper that's inside the margins.
 pub fn Setup.printable(self) -> Rect {
   claim @paper.bounds().contains(result)
+  claim every border in borders(result, @paper) { border == @margin_mm * 1_000_000 }
 
   paper = @paper.bounds()
   margin = @margin_mm * millimeter

@@ -6,7 +6,7 @@ import ./layout { Item }
 import ./lettering { Lettering, Wording }
 import ./placement { Placement, place }
 import ./rect { Rect, inch, millimeter }
-import ./setup { Paper }
+import ./setup { Paper, Setup, is_inside_margins }
 
 // Moving cuts by hand can squeeze a cell below this, where its picture would vanish unnoticed.
 const least_cell_side = 3 * millimeter
@@ -37,6 +37,7 @@ spec fn is_true_to(slot: Slot, item: Item, album: Album) -> Bool {
 pub fn sheets(album: Album) -> List<Sheet> {
   claim result.size == album.pages.size
   claim every index, page in album.pages { shows(result[index], page, album) }
+  claim every sheet in result { is_tidy(sheet, album.setup) }
 
   List.filled_by(album.pages.size, index => sheet(album, album.pages[index], index + 1))
 }
@@ -46,15 +47,18 @@ spec fn shows(sheet: Sheet, page: Page, album: Album) -> Bool {
     and every index, slot in sheet.slots { is_true_to(slot, page.layout.items[index], album) }
 }
 
+// The sheet is of the chosen paper, and its cells are inside the margins and clear of each other.
+spec fn is_tidy(sheet: Sheet, setup: Setup) -> Bool {
+  sheet.paper == setup.paper and every later, slot in sheet.slots {
+    is_inside_margins(slot.cell, setup)
+      and every earlier in 0..later { comes_before(sheet.slots[earlier].cell, slot.cell) }
+  }
+}
+
 // The page may be another arrangement of one of the album's.
 pub fn sheet(album: Album, page: Page, number: Int) -> Sheet {
   claim shows(result, page, album)
-  claim every slot in result.slots { album.setup.printable().contains(slot.cell) }
-  claim every later in 0..result.slots.size {
-    every earlier in 0..later {
-      comes_before(result.slots[earlier].cell, result.slots[later].cell)
-    }
-  }
+  claim is_tidy(result, album.setup)
 
   cells = page.layout.cells(album.setup)
   slots = List.filled_by(cells.size, index => {
