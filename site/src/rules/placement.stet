@@ -31,9 +31,43 @@ pub fn place(picture: Picture, cell: Rect) -> Placement {
   // A picture is trimmed at the sides, or at the top and bottom, but never both.
   claim result.crop.width == picture.width or result.crop.height == picture.height
 
+  // It's never trimmed past the cell's shape, by even a pixel.
+  claim result.crop.width == picture.width or not is_wider(cell, result.crop)
+  claim result.crop.height == picture.height or not is_wider(result.crop, cell)
+
+  // It's trimmed to within a pixel of that shape, unless the crop has closed in on the marked area.
+  claim is_as_narrow_as_mark(result.crop, picture)
+    or (result.crop.width - 1) * cell.height < max(cell.width * result.crop.height, 1)
+  claim is_as_short_as_mark(result.crop, picture)
+    or (result.crop.height - 1) * cell.width < max(cell.height * result.crop.width, 1)
+
+  // So only a mark leaves more of the cell blank than whole pixels have to. That's a thousandth of
+  // it for a crop of a thousand pixels, and a nanometer for each pixel.
+  claim is_as_narrow_as_mark(result.crop, picture)
+    or cell.height - result.frame.height <= cell.height / result.crop.width + result.crop.height
+  claim is_as_short_as_mark(result.crop, picture)
+    or cell.width - result.frame.width <= cell.width / result.crop.height + result.crop.width
+
+  // With no mark, opposite sides lose the same, to within a pixel.
+  claim if picture.mark is none {
+    (picture.width - result.crop.width - 2 * result.crop.x).abs() <= 1
+      and (picture.height - result.crop.height - 2 * result.crop.y).abs() <= 1
+  }
+
   crop = crop_for(picture, cell)
   pitch = min(cell.width / crop.width, cell.height / crop.height)
   Placement { picture, crop, frame: cell.centered(crop.width * pitch, crop.height * pitch), pitch }
+}
+
+// This compares their shapes, whatever their sizes.
+spec fn is_wider(a: Rect, b: Rect) -> Bool { a.width * b.height > b.width * a.height }
+
+spec fn is_as_narrow_as_mark(crop: Rect, picture: Picture) -> Bool {
+  picture.mark is some(mark) and crop.width == mark.width
+}
+
+spec fn is_as_short_as_mark(crop: Rect, picture: Picture) -> Bool {
+  picture.mark is some(mark) and crop.height == mark.height
 }
 
 fn crop_for(picture: Picture, cell: Rect) -> Rect {
@@ -60,7 +94,11 @@ fn span_around(kept_start: Int, kept_length: Int, wanted: Int, total: Pixels) ->
 }
 
 // Pixels to the inch. It's rounded down, so that a coarse print never shows a passing figure.
-pub fn Placement.dpi(self) -> Int { inch / max(@pitch, 1) }
+pub fn Placement.dpi(self) -> Int {
+  claim if @frame.width > 0 { result == @crop.width * 25_400_000 / @frame.width }
+
+  inch / max(@pitch, 1)
+}
 
 pub fn Placement.is_below(self, dpi: u16) -> Bool {
   claim result == (@crop.width * inch < dpi * @frame.width)
