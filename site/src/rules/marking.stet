@@ -1,6 +1,6 @@
 // What a drag over a picture does to its marked area. Points are in the picture's pixels.
 import ./picture { Picture }
-import ./rect { Rect }
+import ./rect { Rect, covers }
 
 pub data Point { x: Int, y: Int }
 
@@ -27,6 +27,24 @@ fn nearer_first(a: Int, b: Int, to: Int) -> (Int, Int) {
 }
 
 pub fn dragged(picture: Picture, grip: Grip, to: Point) -> Picture {
+  claim result == Picture { ..picture, mark: result.mark }
+
+  // Every pixel between the anchor and the pointer is marked, whichever way the drag went.
+  claim if grip is :corner(anchor) {
+    every x in 0..picture.width {
+      every y in 0..picture.height {
+        if is_between(x, anchor.x, to.x) and is_between(y, anchor.y, to.y) {
+          result.mark is some(mark) and covers(mark, x, y)
+        }
+      }
+    }
+  }
+
+  // An area that's moved keeps its size, even if it's pushed against an edge.
+  claim if grip is :body(area, _) and picture.mark == area {
+    result.mark is some(mark) and mark.width == area.width and mark.height == area.height
+  }
+
   match grip {
     :corner(anchor) => {
       (x, y) = (max(min(anchor.x, to.x), 0), max(min(anchor.y, to.y), 0))
@@ -39,3 +57,5 @@ pub fn dragged(picture: Picture, grip: Grip, to: Point) -> Picture {
     }
   }
 }
+
+spec fn is_between(pixel: Int, a: Int, b: Int) -> Bool { a <= pixel < b or b <= pixel < a }

@@ -30,7 +30,7 @@ pub fn Rect.centered(self, width: Length, height: Length) -> Rect {
 
 pub fn in_mm(length: Int) -> F64 { F64(length) / F64(millimeter) }
 
-spec fn covers(rect: Rect, x: Int, y: Int) -> Bool {
+pub spec fn covers(rect: Rect, x: Int, y: Int) -> Bool {
   rect.x <= x < rect.x + rect.width and rect.y <= y < rect.y + rect.height
 }
 
