@@ -26,8 +26,27 @@ pub data Entry is fields.Fields {
   is_repeated: Bool,
 }
 
+// Each figure in the row is that of the slot's own print.
+spec fn describes(row: Entry, slot: Slot, page: Int) -> Bool {
+  :print(print) = slot.filling else return false
+  (picture, crop, frame) = (print.placement.picture, print.placement.crop, print.placement.frame)
+  row.page == page
+    and row.label == slot.label
+    and row.name == picture.name
+    and row.original == Rect { x: 0, y: 0, width: picture.width, height: picture.height }
+    and row.crop == crop
+    and row.frame == frame
+    and (frame.width == 0 or row.dpi == crop.width * 25_400_000 / frame.width)
+    and row.is_coarse == print.is_coarse
+    and row.is_repeated == print.is_repeated
+}
+
+// A row for each of the sheet's prints, in order.
 pub fn entries(sheet: Sheet) -> List<Entry> {
   claim result.size == sheet.slots.count(slot => slot.filling is :print(_))
+  claim every index, slot in sheet.slots.filter(slot => slot.filling is :print(_)) {
+    describes(result[index], slot, sheet.number)
+  }
 
   var found = List<Entry>()
   for slot in sheet.slots {

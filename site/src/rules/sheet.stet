@@ -23,6 +23,7 @@ pub data Sheet { key id: Int, number: Int, paper: Paper, slots: List<Slot> }
 
 // The slot shows the item's own picture, inside its cell, with just the flags that it should have.
 spec fn is_true_to(slot: Slot, item: Item, album: Album) -> Bool {
+  if slot.id != item.id { return false }
   :picture(id) = item.content else return slot.filling is :lettering(_)
   :print(print) = slot.filling else return false
   (crop, frame) = (print.placement.crop, print.placement.frame)
@@ -38,12 +39,14 @@ pub fn sheets(album: Album) -> List<Sheet> {
   claim result.size == album.pages.size
   claim every index, page in album.pages { shows(result[index], page, album) }
   claim every sheet in result { is_tidy(sheet, album.setup) }
+  claim every index, sheet in result { is_labeled(sheet, index + 1) }
 
   List.filled_by(album.pages.size, index => sheet(album, album.pages[index], index + 1))
 }
 
 spec fn shows(sheet: Sheet, page: Page, album: Album) -> Bool {
-  sheet.slots.size == page.layout.items.size
+  sheet.id == page.id
+    and sheet.slots.size == page.layout.items.size
     and every index, slot in sheet.slots { is_true_to(slot, page.layout.items[index], album) }
 }
 
@@ -55,10 +58,17 @@ spec fn is_tidy(sheet: Sheet, setup: Setup) -> Bool {
   }
 }
 
+spec fn is_labeled(sheet: Sheet, number: Int) -> Bool {
+  sheet.number == number and every index, slot in sheet.slots {
+    index < 9 and slot.label == "{sheet.number}" + "ABCDEFGHI"[index..index + 1]
+  }
+}
+
 // The page may be another arrangement of one of the album's.
 pub fn sheet(album: Album, page: Page, number: Int) -> Sheet {
   claim shows(result, page, album)
   claim is_tidy(result, album.setup)
+  claim is_labeled(result, number)
 
   cells = page.layout.cells(album.setup)
   slots = List.filled_by(cells.size, index => {
