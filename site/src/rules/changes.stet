@@ -144,8 +144,10 @@ fn swap_items(edit album: Album, id: Int, other_id: Int) {
   arrange(edit album, page, planner.swapped(layout, index, other_index, album.brief(layout.items)))
 }
 
+// Undo in another tab can hand the caption's id to a picture, while its dialog is still open.
 fn rewrite_caption(edit album: Album, id: Int, caption: Caption) {
   (page, index) = find_item(album, id)
+  if album.pages[page].layout.items[index].content is :picture(_) { fail Refusal.is_gone }
   album.pages[page].layout.items[index].content = :caption(caption)
 }
 

@@ -62,6 +62,12 @@ test "a layout from before an item left can't bring it back" {
   expect changed(changed(album, :remove_picture(1)), :arrange(0, stale)) fails Refusal.is_gone
 }
 
+test "rewriting a caption never replaces a picture" {
+  album = changed(album_of(1), :place_the_rest)
+  id = album.pages[0].layout.items[0].id
+  expect changed(album, :rewrite_caption(id, Caption { text: "Hello" })) fails Refusal.is_gone
+}
+
 type Move =
   | add
   | add_to_new_page
