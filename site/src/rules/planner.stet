@@ -26,6 +26,7 @@ type Dial = cut(Int) | width | height | size
 // The best arrangements that were found, with the best first.
 pub fn offers(brief: Brief) -> List<Layout> {
   claim every offer in result { is_permutation(offer.items, brief.items) }
+  claim result.is_empty() == brief.items.is_empty()
 
   if brief.items.is_empty() { return [] }
   var found = List<Layout>()
@@ -39,6 +40,8 @@ pub fn offers(brief: Brief) -> List<Layout> {
 }
 
 fn best_layouts(brief: Brief) -> List<Layout> {
+  claim not result.is_empty()
+
   setup = brief.setup
   var trials = List<Trial>()
   for sketch in search.sketches(brief.pieces, setup, sketches_to_tune) {
@@ -83,6 +86,8 @@ fn Trial.sharpened(self, setup: Setup) -> Trial? {
 // Leaves out what looks like an earlier arrangement, and what's far worse than the best. It's more
 // forgiving of the second, so that there's usually a choice.
 fn varied(ranked: [Trial], setup: Setup) -> List<Trial> {
+  claim result.is_empty() == ranked.is_empty()
+
   var chosen = List<Trial>()
   for trial in ranked {
     tolerance = if chosen.size < 2 { 5.0 } else { 1.0 }
@@ -162,6 +167,8 @@ pub fn nudged(share: Share, step: Int) -> Share {
 
 // Two items trade cells. The cuts stay where they are, unless the cells suit them much worse.
 pub fn swapped(layout: Layout, first: Int, second: Int, brief: Brief) -> Layout {
+  claim is_permutation(result.items, layout.items)
+
   var traded = layout
   traded.items.swap(first, second)
   (before, after) = (Trial(layout, brief), Trial(traded, brief))
