@@ -28,6 +28,9 @@ pub live selected = @open_sheet.slots.first_where(slot => slot.id == @selected_i
 pub live can_undo = @history.can_undo()
 pub live can_redo = @history.can_redo()
 
+// Wherever the album came from, be it a change, undo, a file or another tab.
+tested claim @album.is_sound()
+
 pub fn open_page(id: Int) { @open_page_id = id }
 
 pub fn select(item_id: Int?) { @selected_id = item_id }

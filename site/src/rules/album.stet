@@ -22,11 +22,17 @@ pub data Album {
 
 pub Album is Json
 
-pub fn Album.new() -> Album { Album { pictures: [], pages: [Page { id: 0 }], next_id: 1 } }
+pub fn Album.new() -> Album {
+  claim result.lists_all()
+
+  Album { pictures: [], pages: [Page { id: 0 }], next_id: 1 }
+}
 
 pub fn Page.is_full(self) -> Bool { @layout.items.size == max_items }
 
 pub fn Album.picture(self, id: Int) -> Picture? {
+  claim (result is not none) == is_listed(:picture(id), @pictures)
+
   @pictures.first_where(picture => picture.id == id)
 }
 
@@ -70,6 +76,8 @@ pub fn Album.picture_named(self, name: Str) -> Picture? {
 
 // The items are put in a fixed order, so that the offers don't change when one of them is chosen.
 pub fn Album.brief(self, unordered: [Item]) -> Brief {
+  claim is_permutation(result.items, unordered)
+
   items = unordered.sorted_by(item => (reading_rank(item.content), item.id))
   pieces = items.map(item => match item.content {
     :picture(id) => Piece.picture(@picture(id) else panic("a placed picture is always listed"))
@@ -85,6 +93,16 @@ fn reading_rank(content: Content) -> Int {
   if caption.style == :title { 0 } else { 2 }
 }
 
+// Whether every picture that's on a page is listed, without which the page can't be drawn.
+pub fn Album.lists_all(self) -> Bool {
+  @pages.all(page => page.layout.items.all(item => is_listed(item.content, @pictures)))
+}
+
+pub fn is_listed(content: Content, pictures: [Picture]) -> Bool {
+  :picture(id) = content else return true
+  pictures.any(picture => picture.id == id)
+}
+
 // What every change keeps true, and what a saved album is checked for when it's read.
 pub fn Album.is_sound(self) -> Bool {
   items = @pages.flat_map(page => page.layout.items)
@@ -93,11 +111,12 @@ pub fn Album.is_sound(self) -> Bool {
     + items.map(item => item.id)
   names = Set.of(@pictures.map(picture => unicode.name_key(picture.name)))
   has_own_ids = Set.of(ids).size == ids.size and ids.all(id => 0 <= id < @next_id < 1 << 48)
-  lists_all = not items.any(item => item.content is :picture(id) and @picture(id) is none)
-  has_own_ids and lists_all and names.size == @pictures.size and not @pages.is_empty()
+  has_own_ids and @lists_all() and names.size == @pictures.size and not @pages.is_empty()
 }
 
 pub fn read_album(text: Str) -> Album? {
+  claim if result is some(saved) { saved.lists_all() }
+
   album = try json.try_decode<Album>(text)
   if album.is_sound() { album } else { none }
 }

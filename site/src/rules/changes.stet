@@ -31,6 +31,8 @@ pub type Refusal = page_is_full | name_is_taken(Text) | is_gone
 
 // Returns the album as it is after a change, with any page that the change affects planned again.
 pub fn changed(before: Album, change: Change) -> Album fails Refusal {
+  claim if succeeds and before.lists_all() { result.lists_all() }
+
   var album = copy before
   match change {
     :add_pictures(pictures) => for picture in pictures { add_picture(edit album, picture) }
@@ -65,7 +67,17 @@ fn refresh(edit album: Album, before: Album) {
   }
 }
 
+spec fn differ_only_in_layouts(a: Album, b: Album) -> Bool {
+  identical(a, Album { ..b, pages: a.pages })
+    and a.pages.size == b.pages.size
+    and every index, page in a.pages { page.id == b.pages[index].id }
+}
+
 fn plan(edit album: Album, index: Int, items: [Item]) {
+  claim is_permutation(album.pages[index].layout.items, items)
+  claim differ_only_in_layouts(album, old album)
+  claim identical(album.pages, (old album).pages.with_item_at(index, album.pages[index]))
+
   offers = planner.offers(album.brief(items))
   album.pages[index].layout = offers.first() else Layout {}
   album.pages[index].is_by_hand = false
@@ -105,7 +117,27 @@ fn remove_picture(edit album: Album, id: Int) {
 }
 
 fn remove_items(edit album: Album, should_go: fn(Item) -> Bool) {
+  claim differ_only_in_layouts(album, old album)
+  claim every index, page in album.pages {
+    is_permutation(
+      page.layout.items,
+      (old album).pages[index].layout.items.filter(item => not should_go(item)),
+    )
+  }
+
   for index in 0..album.pages.size {
+    invariant differ_only_in_layouts(album, old album)
+    invariant every later in index..album.pages.size {
+      album.pages[later] == (old album).pages[later]
+    }
+
+    invariant every done in 0..index {
+      is_permutation(
+        album.pages[done].layout.items,
+        (old album).pages[done].layout.items.filter(item => not should_go(item)),
+      )
+    }
+
     kept = album.pages[index].layout.items.filter(item => not should_go(item))
     if kept.size < album.pages[index].layout.items.size { plan(edit album, index, kept) }
   }
@@ -128,6 +160,8 @@ fn put_item(edit album: Album, item: Item, to: Destination) {
 }
 
 fn move_item(edit album: Album, id: Int, to: Destination) {
+  claim if succeeds and (old album).lists_all() { album.lists_all() }
+
   (page, index) = find_item(album, id)
   if to == :page(album.pages[page].id) { return }
   item = album.pages[page].layout.items[index]
@@ -136,6 +170,8 @@ fn move_item(edit album: Album, id: Int, to: Destination) {
 }
 
 fn swap_items(edit album: Album, id: Int, other_id: Int) {
+  claim if succeeds and (old album).lists_all() { album.lists_all() }
+
   (page, index) = find_item(album, id)
   (other_page, other_index) = find_item(album, other_id)
   if other_page != page { fail Refusal.is_gone }
@@ -153,6 +189,8 @@ fn rewrite_caption(edit album: Album, id: Int, caption: Caption) {
 
 // A layout that was made before the page's items last changed is refused.
 fn arrange(edit album: Album, index: Int, layout: Layout) {
+  claim is_permutation(album.pages[index].layout.items, (old album).pages[index].layout.items)
+
   edit page = album.pages[index]
   if layout.items.sorted_by(item => item.id) != page.layout.items.sorted_by(item => item.id) {
     fail Refusal.is_gone
@@ -181,6 +219,8 @@ fn remove_page(edit album: Album, id: Int) {
 
 // Empty pages are filled before any are added.
 fn place_the_rest(edit album: Album) {
+  claim if (old album).lists_all() { album.lists_all() }
+
   for group in page_groups(album.unplaced()) {
     index = album.pages.find_where(page => page.layout.items.is_empty()) else add_page(edit album)
     var items = List<Item>()
@@ -194,6 +234,10 @@ fn place_the_rest(edit album: Album) {
 
 // The pictures stay in order, and no favorite has to share its page with another.
 fn page_groups(pictures: [Picture]) -> List<List<Picture>> {
+  claim every group in result {
+    every picture in group { pictures.has(picture) }
+  }
+
   var groups = List<List<Picture>>(), group = List<Picture>()
   for picture in pictures {
     has_rival = picture.is_favorite and group.any(other => other.is_favorite)
