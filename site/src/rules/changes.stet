@@ -33,6 +33,25 @@ pub type Refusal = page_is_full | name_is_taken(Text) | is_gone
 pub fn changed(before: Album, change: Change) -> Album fails Refusal {
   claim if succeeds and before.lists_all() { result.lists_all() }
 
+  // A change takes only what it names. Every other item stays on its page, just as it was.
+  claim if succeeds {
+    every page in before.pages {
+      every item in page.layout.items {
+        names_item(change, page.id, item) or is_on_page(result, page.id, item)
+      }
+    }
+  }
+
+  // Every other picture keeps its name, size, mark and star.
+  claim if succeeds {
+    every picture in before.pictures {
+      names_picture(change, picture.id) or result.pictures.has(picture)
+    }
+  }
+
+  // An item that's moved lands on a page.
+  claim if succeeds and change is :move_item(id, _) { has_item(result, id) }
+
   var album = copy before
   match change {
     :add_pictures(pictures) => for picture in pictures { add_picture(edit album, picture) }
@@ -59,8 +78,44 @@ pub fn changed(before: Album, change: Change) -> Album fails Refusal {
   album
 }
 
+spec fn names_item(change: Change, page_id: Int, item: Item) -> Bool {
+  match change {
+    :remove_picture(id) => item.content == :picture(id)
+    :remove_item(id) | :move_item(id, _) => item.id == id
+    :rewrite_caption(id, _) => item.id == id and item.content is :caption(_)
+    :remove_page(id) => page_id == id
+    else => false
+  }
+}
+
+spec fn names_picture(change: Change, picture_id: Int) -> Bool {
+  match change {
+    :remove_picture(id) => picture_id == id
+    :update_picture(picture) => picture_id == picture.id
+    else => false
+  }
+}
+
+spec fn is_on_page(album: Album, page_id: Int, item: Item) -> Bool {
+  any page in album.pages { page.id == page_id and page.layout.items.has(item) }
+}
+
+spec fn keeps_items(before: Album, after: Album) -> Bool {
+  every page in before.pages {
+    every item in page.layout.items { is_on_page(after, page.id, item) }
+  }
+}
+
+spec fn has_item(album: Album, id: Int) -> Bool {
+  any page in album.pages {
+    any item in page.layout.items { item.id == id }
+  }
+}
+
 // Plans each page whose brief has changed, unless it was arranged by hand.
 fn refresh(edit album: Album, before: Album) {
+  claim keeps_items(old album, album)
+
   for index, page in before.pages {
     is_same = album.brief(album.pages[index].layout.items) == before.brief(page.layout.items)
     if not is_same and not page.is_by_hand { plan_again(edit album, index) }
@@ -150,6 +205,8 @@ fn add_item(edit album: Album, content: Content, to: Destination) {
 }
 
 fn put_item(edit album: Album, item: Item, to: Destination) {
+  claim keeps_items(old album, album)
+
   index = match to {
     :page(id) => find_page(album, id)
     :new_page => add_page(edit album)
@@ -170,6 +227,7 @@ fn move_item(edit album: Album, id: Int, to: Destination) {
 }
 
 fn swap_items(edit album: Album, id: Int, other_id: Int) {
+  claim keeps_items(old album, album)
   claim if succeeds and (old album).lists_all() { album.lists_all() }
 
   (page, index) = find_item(album, id)
@@ -208,6 +266,8 @@ fn add_page(edit album: Album) -> Int {
 }
 
 fn move_page(edit album: Album, id: Int, to_index: Size) {
+  claim keeps_items(old album, album)
+
   page = album.pages.remove(find_page(album, id))
   album.pages.insert(min(to_index, album.pages.size), page)
 }
@@ -219,6 +279,7 @@ fn remove_page(edit album: Album, id: Int) {
 
 // Empty pages are filled before any are added.
 fn place_the_rest(edit album: Album) {
+  claim keeps_items(old album, album)
   claim if (old album).lists_all() { album.lists_all() }
 
   for group in page_groups(album.unplaced()) {
