@@ -23,7 +23,7 @@ pub data Album {
 pub Album is Json
 
 pub fn Album.new() -> Album {
-  claim result.lists_all()
+  claim result.lists_all() and tells_pictures_apart(result)
 
   Album { pictures: [], pages: [Page { id: 0 }], next_id: 1 }
 }
@@ -103,6 +103,16 @@ pub fn is_listed(content: Content, pictures: [Picture]) -> Bool {
   pictures.any(picture => picture.id == id)
 }
 
+// No two pictures share an id or a name, and the next to be listed will get an id of its own.
+pub spec fn tells_pictures_apart(album: Album) -> Bool {
+  every later, picture in album.pictures {
+    picture.id < album.next_id and every earlier in 0..later {
+      album.pictures[earlier].id != picture.id
+        and unicode.name_key(album.pictures[earlier].name) != unicode.name_key(picture.name)
+    }
+  }
+}
+
 // What every change keeps true, and what a saved album is checked for when it's read.
 pub fn Album.is_sound(self) -> Bool {
   items = @pages.flat_map(page => page.layout.items)
@@ -115,7 +125,7 @@ pub fn Album.is_sound(self) -> Bool {
 }
 
 pub fn read_album(text: Str) -> Album? {
-  claim if result is some(saved) { saved.lists_all() }
+  claim if result is some(saved) { saved.lists_all() and tells_pictures_apart(saved) }
 
   album = try json.try_decode<Album>(text)
   if album.is_sound() { album } else { none }

@@ -1,5 +1,5 @@
 // Everything that can be done to an album.
-import ./album { Album, Page }
+import ./album { Album, Page, tells_pictures_apart }
 import ./layout { Caption, Content, Item, Layout }
 import ./picture { Picture }
 import ./planner
@@ -32,6 +32,7 @@ pub type Refusal = page_is_full | name_is_taken(Text) | is_gone
 // Returns the album as it is after a change, with any page that the change affects planned again.
 pub fn changed(before: Album, change: Change) -> Album fails Refusal {
   claim if succeeds and before.lists_all() { result.lists_all() }
+  claim if succeeds and tells_pictures_apart(before) { tells_pictures_apart(result) }
 
   // A change takes only what it names. Every other item stays on its page, just as it was.
   claim if succeeds {
