@@ -1,0 +1,98 @@
+// Favorites on pages like real ones, with up to nine items, marked areas and captions.
+import random
+import ./judge { Piece }
+import ./layout { Caption, Item, Layout, max_items }
+import ./lettering { Wording }
+import ./picture { Picture, Pixels }
+import ./placement { place }
+import ./planner { Brief, offers }
+import ./setup { Paper, Setup }
+
+const sizes: List<(Pixels, Pixels)> = [
+  (6000, 4000), (4000, 6000), (3024, 4032), (3000, 3000), (9000, 3000), (900, 620),
+]
+
+// A fifth have no mark, a fifth are marked all over, and the rest are marked in part.
+fn any_picture(id: Int, stars_in_ten: Int, edit rng: random.Rng) -> Picture {
+  (width, height) = sizes[rng.below(sizes.size)]
+  picture = Picture { id, name: "{id}", width, height, is_favorite: rng.below(10) < stars_in_ten }
+  (x, y) = (rng.below(width / 2), rng.below(height / 2))
+  match rng.below(5) {
+    0 => picture
+    1 => picture.with_mark(0, 0, width, height)
+    else => picture.with_mark(x, y, rng.below(width), rng.below(height))
+  }
+}
+
+fn any_page(count: Int, seed: Int) -> Brief {
+  var rng = random.new(u64.wrap(seed))
+  var items = List<Item>(), pieces = List<Piece>()
+  stars_in_ten = 1 + rng.below(9)
+  for id in 0..count {
+    if rng.below(6) == 0 {
+      style: layout.CaptionStyle = if rng.below(2) == 0 { :title } else { :note }
+      caption = Caption {
+        text: "A day at the beach. ".repeat(1 + rng.below(if style == :title { 2 } else { 20 })),
+        style,
+      }
+
+      items.push(Item { id, content: :caption(caption) })
+      pieces.push(:caption(Wording(caption)))
+    } else {
+      items.push(Item { id, content: :picture(id) })
+      pieces.push(:picture(any_picture(id, stars_in_ten, edit rng)))
+    }
+  }
+
+  paper = Paper.all[rng.below(Paper.all.size)]
+  setup = Setup {
+    paper,
+    dpi: [u16(150), 300, 600][rng.below(3)],
+    margin_mm: 5 + rng.below(26),
+    gap_mm: rng.below(11),
+  }
+
+  Brief { items, pieces, setup }
+}
+
+// The smallest favorite's printed area, as a multiple of the largest other picture's.
+fn lead(offer: Layout, brief: Brief) -> F64 {
+  var smallest_favorite = 1e30, largest_other = 1.0
+  for index, cell in offer.cells(brief.setup) {
+    :picture(picture) = brief.pieces[offer.items[index].id] else continue
+    area = place(picture, cell).frame.area()
+    if picture.is_favorite {
+      smallest_favorite = min(smallest_favorite, area)
+    } else {
+      largest_other = max(largest_other, area)
+    }
+  }
+
+  smallest_favorite / largest_other
+}
+
+fn expect_favorites_to_lead(brief: Brief) {
+  for offer in offers(brief) { expect lead(offer, brief) > 1.0 }
+}
+
+test "on a page of any size, every offer prints each favorite larger than the other pictures" (
+  seed: Int,
+) {
+  set_time_limit(120s)
+  for count in 2..=max_items { expect_favorites_to_lead(any_page(count, seed)) }
+}
+
+test "the first offer crops under a twentieth of a picture, on average" {
+  set_time_limit(120s)
+  var losses = List<F64>()
+  for seed in 0..45 {
+    brief = any_page(seed % max_items + 1, seed)
+    best = offers(brief)[0]
+    for index, cell in best.cells(brief.setup) {
+      :picture(picture) = brief.pieces[best.items[index].id] else continue
+      losses.push(place(picture, cell).loss())
+    }
+  }
+
+  expect losses.sum() / F64(losses.size) < 0.05
+}
