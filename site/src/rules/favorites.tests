@@ -96,3 +96,30 @@ test "the first offer crops under a twentieth of a picture, on average" {
 
   expect losses.sum() / F64(losses.size) < 0.05
 }
+
+// A panorama that's marked all over can't be cropped, so it prints small in most cells.
+fn whole_panorama(id: Int, width: Pixels) -> Piece {
+  picture = Picture { id, name: "{id}", width, height: 3000, is_favorite: true }
+  :picture(picture.with_mark(0, 0, width, 3000))
+}
+
+test "a favorite panorama that can't be cropped still leads two portraits" {
+  portrait = Piece.picture(Picture { id: 1, name: "Portrait", width: 4000, height: 6000 })
+  expect_favorites_to_lead(Brief {
+    items: List.filled_by(3, id => Item { id, content: :picture(min(id, 1)) }),
+    pieces: [whole_panorama(0, each(15_000, 18_000)), portrait, portrait],
+    setup: Setup { paper: Paper.all[each(0..Paper.all.size)] },
+  })
+}
+
+test "favorites lead even if they're all panoramas that can't be cropped" (seed: Int, count: u8) {
+  set_time_limit(120s)
+  var brief = any_page(count % (max_items - 1) + 2, seed)
+  for id in 0..brief.pieces.size {
+    if brief.pieces[id] is :picture(picture) and picture.is_favorite {
+      brief.pieces[id] = whole_panorama(id, 9000 + 3000 * seed.floor_mod(4))
+    }
+  }
+
+  expect_favorites_to_lead(brief)
+}

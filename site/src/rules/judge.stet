@@ -8,6 +8,9 @@ import ./setup { Setup }
 // A favorite should get this many times the room of another picture.
 const favorite_weight = 2.6
 
+// It has to have this many times the printed area, to look larger.
+const plain_lead = 1.2
+
 // This outweighs every matter of taste.
 pub const unacceptable = 20.0
 
@@ -69,12 +72,21 @@ pub fn cost(pieces: [Piece], cells: [Rect], block: Rect, setup: Setup) -> F64 {
   // Pages look tidiest when they all reach the margins, so any shortfall has a price.
   unused = 1.0 - block.area() / setup.printable().area()
   emptiness = if unused > 0.0 { 0.05 + 0.45 * unused + 0.4 * unused * unused } else { 0.0 }
-  slight = if favorites_lead(pieces, cells) { 0.0 } else { unacceptable }
+
+  // This grows as a favorite falls further behind, so that tuning can tell which way to go.
+  lead = lead_of_favorites(pieces, cells)
+  slight = if lead >= plain_lead { 0.0 } else { unacceptable * (1.0 + (plain_lead / lead).ln()) }
   total / F64(pieces.size) + emptiness + slight
 }
 
 // Whether every favorite is printed plainly larger than every other picture.
 pub fn favorites_lead(pieces: [Piece], cells: [Rect]) -> Bool {
+  lead_of_favorites(pieces, cells) >= plain_lead
+}
+
+// The smallest favorite's printed area, as a multiple of the largest other picture's. It's ample if
+// the page has only one of those kinds.
+fn lead_of_favorites(pieces: [Piece], cells: [Rect]) -> F64 {
   var favorites = List<F64>(), largest_other = 0.0
   for index, piece in pieces {
     :picture(picture) = piece else continue
@@ -86,7 +98,8 @@ pub fn favorites_lead(pieces: [Piece], cells: [Rect]) -> Bool {
     }
   }
 
-  favorites.all(area => area >= 1.2 * largest_other)
+  smallest = favorites.min() else return plain_lead
+  if largest_other == 0.0 { plain_lead } else { max(smallest, 1.0) / largest_other }
 }
 
 pub fn all_sharp(pieces: [Piece], cells: [Rect], setup: Setup) -> Bool {
