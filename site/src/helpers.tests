@@ -1,7 +1,8 @@
 import json
 import test_tabs { BrowserTab, css, open_tab }
-import ./rules/album { Album }
+import ./rules/album { Album, Page }
 import ./rules/changes { changed }
+import ./rules/layout { Item, Layout }
 import ./rules/picture { Picture }
 import ./rules/rect { Rect }
 import ./rules/setup { Paper, Setup }
@@ -16,6 +17,25 @@ pub fn open_simple_album(paper: Paper = :small_square) -> BrowserTab {
     Picture { id: 0, name: "Scan", width: 2000, height: 1000 },
     Picture { id: 0, name: "Gran", width: 4000, height: 4000 },
   ]))
+  open_saved(album)
+}
+
+// One picture, trimmed at the top and bottom, whose figures all differ. Its cell is 190 × 110.8 mm,
+// which at 20 pixels to the millimeter is 3800 × 2216, centered on the mark's row 2100.
+pub fn open_tower_album() -> BrowserTab {
+  mark = Rect { x: 100, y: 1900, width: 300, height: 400 }
+  layout = Layout { items: [Item { id: 2, content: :picture(1) }], height: 4000 }
+  album = Album {
+    setup: Setup { paper: :a4_portrait, margin_mm: 10 },
+    pictures: [Picture { id: 1, name: "Tower", width: 3800, height: 5000, mark }],
+    pages: [Page { id: 0, layout, is_by_hand: true }],
+    next_id: 3,
+  }
+
+  open_saved(album)
+}
+
+fn open_saved(album: Album) -> BrowserTab {
   tab = open_tab("/")
   tab.store(:local, "album", json.encode(album))
   tab

@@ -1,5 +1,5 @@
 import test_tabs { BrowserTab, css, role }
-import ../helpers { open_simple_album, put }
+import ../helpers { open_simple_album, open_tower_album, put }
 
 with test_tabs
 
@@ -41,6 +41,13 @@ test "the file for the printer says the same" {
     "2,2A,Bay,4000,2000,2000,0,2000,2000,5.00,5.00,200.00,200.00,254,Coarse and repeat",
     "3,3A,Gran,4000,4000,0,0,4000,4000,5.00,5.00,200.00,200.00,508,",
   ]
+}
+
+test "a crop that starts below the picture's top is listed so" {
+  tab = open_tower_album()
+  tab.click(role(:tab, "Crop list"))
+  expect tab.texts(role(:cell)).join("|")
+    == "1A|Tower|3800 × 5000 px|0, 992|3800 × 2216 px|10.0, 93.1 mm|190.0 × 110.8 mm|508|"
 }
 
 test "an empty list says what to do" {

@@ -1,5 +1,5 @@
 import test_tabs { css, role }
-import ../helpers { open_simple_album, prints, put }
+import ../helpers { open_simple_album, open_tower_album, prints, put }
 
 with test_tabs
 
@@ -20,6 +20,15 @@ test "each proof shows its own page, with its labels, crops and flags" {
     "2000 × 1000 from 0, 0 · 254 dpi",
     "2000 × 2000 from 2000, 0 · 254 dpi",
   ]
+}
+
+test "a proof shows a crop that starts below the picture's top, with its marked area" {
+  tab = open_tower_album()
+  tab.click(role(:tab, "Proofs"))
+  expect prints(tab, within: ".proof") == ["0 992 3800 2216 at 10 93 190 111"]
+  expect tab.texts(css(".proof li small")) == ["3800 × 2216 from 0, 992 · 508 dpi"]
+  mark = ["x", "y", "width", "height"].filter_map(name => tab.attribute(css(".mark"), name))
+  expect mark == ["100", "1900", "300", "400"]
 }
 
 test "on paper, a proof is at its true size, without the controls" {

@@ -1,6 +1,6 @@
-import ./division { Cut }
+import ./division { Cut, Share }
 import ./layout { Caption, Content, Layout }
-import ./picture { Picture }
+import ./picture { Picture, Pixels }
 import ./setup { Dpi, Setup }
 
 // Each page has 200 mm each way inside its margins, and is cut in half if it has two items.
@@ -52,4 +52,23 @@ test "a picture that's squeezed to nothing is flagged" {
   var album = album_with([[:picture(2), :picture(1)]])
   album.pages[0].layout.cuts[0].share = 0
   expect flags_of(album) == ["1A cramped"]
+}
+
+// The claims say nothing about a call that panics.
+test "any picture, marked anywhere, gets a sheet under any cuts" (
+  size: (Pixels, Pixels),
+  area: (Pixels, Pixels, Pixels, Pixels),
+  cuts: [Cut; 8],
+  block: (Share, Share),
+  setup: Setup,
+) {
+  picture = Picture { id: 1, name: "Odd", width: size.0, height: size.1 }.with_mark(
+    area.0 % size.0,
+    area.1 % size.1,
+    area.2,
+    area.3,
+  )
+  items = List.filled_by(9, id => Item { id, content: :picture(1) })
+  page = Page { id: 0, layout: Layout { items, cuts, width: block.0, height: block.1 } }
+  expect sheets(Album { ..Album(), setup, pictures: [picture], pages: [page] })[0].slots.size == 9
 }
