@@ -67,6 +67,23 @@ test "a typed area stays inside the picture, and follows a corrected size" {
   expect mark_in_hundreds(tab) == [60, 2, 20, 6]
 }
 
+test "a typed area and a corrected size are both saved, and the star is kept" {
+  tab = open_simple_album()
+  tab.click("Favorite: Bay")
+  tab.click("Mark or edit Bay")
+  for (field, text) in [("Left", "100"), ("Top", "300"), ("Width", "500"), ("Height", "700")] {
+    tab.type(field, text)
+    tab.focus("Name")
+  }
+
+  tab.type("Pixels high", "6000")
+  tab.click("Save")
+  expect tab.texts(css(".pixels"))[0] == "4000 × 6000"
+  expect tab.attribute("Favorite: Bay", "aria-pressed") == "true"
+  tab.click("Mark or edit Bay")
+  expect mark_in_hundreds(tab) == [1, 9, 5, 21]
+}
+
 test "a name that's taken is refused, and the dialog stays open" {
   tab = edit_bay()
   tab.type("Name", " gran ")

@@ -24,6 +24,13 @@ test "it knows where each picture is" {
 
 expect read_album(json.encode(small_album())) == small_album()
 expect read_album(`{}`) is none
+expect read_album(json.encode(Album { ..small_album(), pages: [] })) is none
+
+test "a saved album in which two items share an id is refused, since removing one would take both" {
+  var album = small_album()
+  album.pages[0].layout = album.pages[1].layout
+  expect read_album(json.encode(album)) is none
+}
 
 test "a saved album that has been damaged is refused" {
   (good, bad) = each(
@@ -32,6 +39,7 @@ test "a saved album that has been damaged is refused" {
     (`"height":200`, `"height":0`),
     (`"picture":1`, `"picture":7`),
     (`"id":2`, `"id":1`),
+    (`"id":4`, `"id":3`),
     (`"next_id":6`, `"next_id":5`),
     (`Café`, `PIER`),
     (`"cuts":[]`, `"cuts":[{"axis":"stacked","share":1}]`),
