@@ -40,6 +40,7 @@ test "a saved album that has been damaged is refused" {
     (`"picture":1`, `"picture":7`),
     (`"id":2`, `"id":1`),
     (`"id":4`, `"id":3`),
+    (`"id":5`, `"id":4`),
     (`"next_id":6`, `"next_id":5`),
     (`Café`, `PIER`),
     (`"cuts":[]`, `"cuts":[{"axis":"stacked","share":1}]`),
