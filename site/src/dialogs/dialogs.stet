@@ -46,7 +46,7 @@ pub view OpenDialog() {
     />
     :caption(id, caption) => <EditCaption
       caption={caption}
-      on.save={finish(:rewrite_caption(id, value))}
+      on.save={finish(:rewrite_caption(id, caption, value))}
       on.close={close()}
     />
     :picture(id) => if session.album.picture(id) is some(picture) {

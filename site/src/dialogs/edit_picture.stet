@@ -9,6 +9,7 @@ import ../session
 import ./marker { Marker }
 
 pub view EditPicture(picture: Picture, on.close) {
+  var opened_with = picture
   var name = picture.name
   var width: Pixels? = picture.width
   var height: Pixels? = picture.height
@@ -19,9 +20,12 @@ pub view EditPicture(picture: Picture, on.close) {
   live new_name: Text = unicode.trim(@name)
   live is_ready = not @new_name.is_empty() and @width is not none and @height is not none
 
+  // The dialog has no say in the star, so that follows another tab.
+  live seen = Picture { ..@opened_with, is_favorite: picture.is_favorite }
+
   fn save() {
     edited = Picture { ..@draft, name: @new_name, is_favorite: picture.is_favorite }
-    if @is_ready and session.apply(:update_picture(edited)) { on.close() }
+    if @is_ready and session.apply(:update_picture(@seen, edited)) { on.close() }
   }
 
   <AlertDialog aria-label="Mark what matters" class="picture" on.close={on.close()}>
@@ -46,7 +50,7 @@ pub view EditPicture(picture: Picture, on.close) {
         <button
           type="button"
           class="ghost danger"
-          on.click={if session.apply(:remove_picture(picture.id)) { on.close() }}
+          on.click={if session.apply(:remove_picture(@seen)) { on.close() }}
         >
           "Remove from album"
         </button>

@@ -1,11 +1,12 @@
 // The album's title, its paper and its print resolution.
 import unicode
 import widgets/dialog { Dialog }
-import ../rules/album { Album }
+import ../rules/album { Album, Settings }
 import ../rules/setup { Dpi, Gap, Margin, Paper, Setup }
 import ../session
 
 pub view EditSetup(album: Album, on.close) {
+  var opened_with = album.settings()
   var title = album.title
   var paper = album.setup.paper
   var dpi: Dpi? = album.setup.dpi
@@ -16,7 +17,8 @@ pub view EditSetup(album: Album, on.close) {
   fn save() {
     chosen_dpi = @dpi else return
     setup = Setup { paper: @paper, dpi: chosen_dpi, margin_mm: @margin_mm, gap_mm: @gap_mm }
-    if session.apply(:set_up(@new_title, setup)) { on.close() }
+    chosen = Settings { title: @new_title, setup }
+    if session.apply(:set_up(@opened_with, chosen)) { on.close() }
   }
 
   <Dialog aria-label="Album and paper" on.close={on.close()}>

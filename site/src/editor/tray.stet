@@ -44,6 +44,11 @@ fn place_the_rest() {
   session.turn_to(session.album.pages_with(first.id)[0] - 1)
 }
 
+fn toggle_star(picture: Picture) {
+  toggled = Picture { ..picture, is_favorite: not picture.is_favorite }
+  session.apply(:update_picture(picture, toggled))
+}
+
 view Card(picture: Picture) {
   live pages = session.album.pages_with(picture.id)
 
@@ -65,10 +70,7 @@ view Card(picture: Picture) {
       aria-label="Favorite: {picture.name}"
       aria-pressed={picture.is_favorite}
       data-tip="A favorite gets more room"
-      on.click={session.apply(:update_picture(Picture {
-        ..picture,
-        is_favorite: not picture.is_favorite,
-      }))}
+      on.click={toggle_star(picture)}
     >
       <Icon name={icons.star}/>
     </button>

@@ -22,11 +22,16 @@ pub data Album {
 
 pub Album is Json
 
+// What's chosen for the album as a whole.
+pub data Settings { title: Text, setup: Setup }
+
 pub fn Album.new() -> Album {
   claim result.lists_all() and tells_pictures_apart(result)
 
   Album { pictures: [], pages: [Page { id: 0 }], next_id: 1 }
 }
+
+pub fn Album.settings(self) -> Settings { Settings { title: @title, setup: @setup } }
 
 pub fn Page.is_full(self) -> Bool { @layout.items.size == max_items }
 

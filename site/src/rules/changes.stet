@@ -1,5 +1,5 @@
 // Everything that can be done to an album.
-import ./album { Album, Page, tells_pictures_apart }
+import ./album { Album, Page, Settings, tells_pictures_apart }
 import ./layout { Caption, Content, Item, Layout }
 import ./picture { Picture }
 import ./planner
@@ -10,14 +10,16 @@ const page_rhythm: List<Int> = [3, 5, 4]
 
 pub type Destination = page(id: Int) | new_page
 
+// Another tab can change the album while a dialog is open, and even give an id to something else.
+// So a dialog's change names what it replaces by all that the person saw of it.
 pub type Change =
   | add_pictures(List<Picture>)
-  | update_picture(Picture)
-  | remove_picture(id: Int)
+  | update_picture(was: Picture, now: Picture)
+  | remove_picture(Picture)
   | add_item(content: Content, to: Destination)
   | move_item(id: Int, to: Destination)
   | swap_items(id: Int, other_id: Int)
-  | rewrite_caption(id: Int, caption: Caption)
+  | rewrite_caption(id: Int, was: Caption, now: Caption)
   | remove_item(id: Int)
   | arrange(page_id: Int, layout: Layout)
   | replan(page_id: Int)
@@ -25,9 +27,9 @@ pub type Change =
   | move_page(id: Int, to_index: Size)
   | remove_page(id: Int)
   | place_the_rest
-  | set_up(title: Text, setup: Setup)
+  | set_up(was: Settings, now: Settings)
 
-pub type Refusal = page_is_full | name_is_taken(Text) | is_gone
+pub type Refusal = page_is_full | name_is_taken(Text) | is_gone | is_stale
 
 // Returns the album as it is after a change, with any page that the change affects planned again.
 pub fn changed(before: Album, change: Change) -> Album fails Refusal {
@@ -46,8 +48,13 @@ pub fn changed(before: Album, change: Change) -> Album fails Refusal {
   // Every other picture keeps its name, size, mark and star.
   claim if succeeds {
     every picture in before.pictures {
-      names_picture(change, picture.id) or result.pictures.has(picture)
+      names_picture(change, picture) or result.pictures.has(picture)
     }
+  }
+
+  // The title and the setup are only replaced by someone who saw them.
+  claim if succeeds and (result.title != before.title or result.setup != before.setup) {
+    change is :set_up(was, _) and was.title == before.title and was.setup == before.setup
   }
 
   // An item that's moved lands on a page.
@@ -56,12 +63,12 @@ pub fn changed(before: Album, change: Change) -> Album fails Refusal {
   var album = copy before
   match change {
     :add_pictures(pictures) => for picture in pictures { add_picture(edit album, picture) }
-    :update_picture(picture) => update_picture(edit album, picture)
-    :remove_picture(id) => remove_picture(edit album, id)
+    :update_picture(_, now) => update_picture(edit album, now)
+    :remove_picture(picture) => remove_picture(edit album, picture.id)
     :add_item(content, to) => add_item(edit album, content, to)
     :move_item(id, to) => move_item(edit album, id, to)
     :swap_items(id, other_id) => swap_items(edit album, id, other_id)
-    :rewrite_caption(id, caption) => rewrite_caption(edit album, id, caption)
+    :rewrite_caption(id, _, now) => rewrite_caption(edit album, id, now)
     :remove_item(id) => remove_items(edit album, item => item.id == id)
     :arrange(page_id, layout) => arrange(edit album, find_page(album, page_id), layout)
     :replan(page_id) => plan_again(edit album, find_page(album, page_id))
@@ -69,10 +76,10 @@ pub fn changed(before: Album, change: Change) -> Album fails Refusal {
     :move_page(id, to_index) => move_page(edit album, id, to_index)
     :remove_page(id) => remove_page(edit album, id)
     :place_the_rest => place_the_rest(edit album)
-    :set_up(title, setup) => album = Album { ..album, title, setup }
+    :set_up(_, now) => album = Album { ..album, title: now.title, setup: now.setup }
   }
 
-  if change is :update_picture(_) | :rewrite_caption(_, _) | :set_up(_, _) {
+  if change is :update_picture(_, _) | :rewrite_caption(_, _, _) | :set_up(_, _) {
     refresh(edit album, before)
   }
 
@@ -81,18 +88,17 @@ pub fn changed(before: Album, change: Change) -> Album fails Refusal {
 
 spec fn names_item(change: Change, page_id: Int, item: Item) -> Bool {
   match change {
-    :remove_picture(id) => item.content == :picture(id)
+    :remove_picture(picture) => item.content == :picture(picture.id)
     :remove_item(id) | :move_item(id, _) => item.id == id
-    :rewrite_caption(id, _) => item.id == id and item.content is :caption(_)
+    :rewrite_caption(id, was, _) => item.id == id and item.content == :caption(was)
     :remove_page(id) => page_id == id
     else => false
   }
 }
 
-spec fn names_picture(change: Change, picture_id: Int) -> Bool {
+spec fn names_picture(change: Change, picture: Picture) -> Bool {
   match change {
-    :remove_picture(id) => picture_id == id
-    :update_picture(picture) => picture_id == picture.id
+    :remove_picture(was) | :update_picture(was, _) => picture == was
     else => false
   }
 }

@@ -10,7 +10,8 @@ fn album_of(count: Size) -> Album {
 }
 
 fn starred(album: Album, id: Int) -> Album {
-  changed(album, :update_picture(Picture { ..album.pictures[id - 1], is_favorite: true }))
+  picture = album.pictures[id - 1]
+  changed(album, :update_picture(picture, Picture { ..picture, is_favorite: true }))
 }
 
 fn pictures_by_page(album: Album) -> List<List<Int>> {
@@ -46,7 +47,7 @@ test "a full page takes nothing more" {
 
 test "a picture that's removed leaves every page" {
   album = changed(changed(album_of(2), :place_the_rest), :add_item(:picture(1), :new_page))
-  expect pictures_by_page(changed(album, :remove_picture(1))) == [[2], []]
+  expect pictures_by_page(changed(album, :remove_picture(album.pictures[0]))) == [[2], []]
 }
 
 test "pictures of one shape swap without moving the cuts" {
@@ -59,13 +60,14 @@ test "pictures of one shape swap without moving the cuts" {
 test "a layout from before an item left can't bring it back" {
   album = changed(album_of(2), :place_the_rest)
   stale = album.pages[0].layout
-  expect changed(changed(album, :remove_picture(1)), :arrange(0, stale)) fails Refusal.is_gone
+  expect changed(changed(album, :remove_picture(album.pictures[0])), :arrange(0, stale)) fails Refusal.is_gone
 }
 
 test "rewriting a caption never replaces a picture" {
   album = changed(album_of(1), :place_the_rest)
   id = album.pages[0].layout.items[0].id
-  expect changed(album, :rewrite_caption(id, Caption { text: "Hello" })) fails Refusal.is_gone
+  (was, now) = (Caption { text: "Hi" }, Caption { text: "Hello" })
+  expect changed(album, :rewrite_caption(id, was, now)) fails Refusal.is_gone
 }
 
 type Move =
@@ -91,8 +93,8 @@ fn change_for(album: Album, move: Move, first: u8, second: u8) -> Change? {
     :move => :move_item(try item_id, :page(page.id))
     :swap => :swap_items(try item_id, items[second % items.size].id)
     :take_off => :remove_item(try item_id)
-    :unlist => :remove_picture(picture.id)
-    :star => :update_picture(Picture { ..picture, is_favorite: true })
+    :unlist => :remove_picture(picture)
+    :star => :update_picture(picture, Picture { ..picture, is_favorite: true })
     :reorder => :move_page(page.id, first)
     :tear_out => :remove_page(page.id)
     :fill => :place_the_rest

@@ -1,6 +1,6 @@
 // Makes random changes of every kind, and compares each with a plain model that has no layouts.
 import json
-import ./album { Album, Page, read_album }
+import ./album { Album, Page, Settings, read_album }
 import ./changes { Change, Destination, Refusal, changed }
 import ./crop_list { entries }
 import ./layout { Caption, Content, Item, Layout }
@@ -40,13 +40,15 @@ fn Model.apply(edit self, change: Change) {
       refuse_namesake(picture, @pictures)
       @pictures.push(Picture { ..picture, id: new_id })
     }
-    :update_picture(picture) => {
-      refuse_namesake(picture, @pictures.filter(other => other.id != picture.id))
-      @pictures[@picture_index(picture.id)] = picture
+    :update_picture(was, now) => {
+      if not @pictures.has(was) { fail Refusal.is_stale }
+      refuse_namesake(now, @pictures.filter(other => other.id != was.id))
+      @pictures[@picture_index(was.id)] = now
     }
-    :remove_picture(id) => {
-      @pictures.retain(picture => picture.id != id)
-      for edit page in @pages { page.items.retain(item => item.content != :picture(id)) }
+    :remove_picture(was) => {
+      if not @pictures.has(was) { fail Refusal.is_stale }
+      @pictures.retain(picture => picture.id != was.id)
+      for edit page in @pages { page.items.retain(item => item.content != :picture(was.id)) }
     }
     :add_item(content, to) => {
       if content is :picture(id) { _ = @picture_index(id) }
@@ -58,10 +60,11 @@ fn Model.apply(edit self, change: Change) {
       @put(item, to)
     }
     :swap_items(id, other_id) => if @find(id).0 != @find(other_id).0 { fail Refusal.is_gone }
-    :rewrite_caption(id, caption) => {
+    :rewrite_caption(id, was, now) => {
       (page, index) = @find(id)
       if @pages[page].items[index].content is :picture(_) { fail Refusal.is_gone }
-      @pages[page].items[index].content = :caption(caption)
+      if @pages[page].items[index].content != :caption(was) { fail Refusal.is_stale }
+      @pages[page].items[index].content = :caption(now)
     }
     :remove_item(id) => for edit page in @pages { page.items.retain(item => item.id != id) }
     :arrange(id, layout) => {
@@ -79,9 +82,10 @@ fn Model.apply(edit self, change: Change) {
       if @pages.is_empty() { @pages.push(ModelPage { id: new_id }) }
     }
     :place_the_rest => panic("the model doesn't say how pictures are grouped")
-    :set_up(title, setup) => {
-      @title = title
-      @setup = setup
+    :set_up(was, now) => {
+      if @title != was.title or @setup != was.setup { fail Refusal.is_stale }
+      @title = now.title
+      @setup = now.setup
     }
   }
 }
@@ -148,6 +152,15 @@ fn photo(number: u8) -> Picture {
   Picture { id: 0, name: names[number % names.size], width: 3000 + 20 * Int(number), height: 4000 }
 }
 
+fn update(picture: Picture, edited: fn(Picture) -> Picture) -> Change {
+  :update_picture(picture, edited(picture))
+}
+
+// If the item is a picture, this is what a dialog would ask for whose caption once had that id.
+fn rewrite(item: Item, caption: Caption) -> Change {
+  :rewrite_caption(item.id, if item.content is :caption(was) { was } else { caption }, caption)
+}
+
 // The change that someone would ask for, who saw this album.
 fn change_for(seen: Album, move: Move, first: u8, second: u8) -> Change? {
   items = seen.pages.flat_map(page => page.layout.items)
@@ -161,16 +174,16 @@ fn change_for(seen: Album, move: Move, first: u8, second: u8) -> Change? {
 
   match move {
     :list => :add_pictures([photo(first), photo(second)])
-    :rename => :update_picture(Picture { ..try picture, name: photo(second).name })
-    :mark => :update_picture((try picture).with_mark(first, second, 2900, 1000))
-    :resize => :update_picture((try picture).resized(6000, 900 + 30 * Int(second)))
-    :star => :update_picture(Picture { ..try picture, is_favorite: not (try picture).is_favorite })
-    :unlist => :remove_picture(try picture?.id)
+    :rename => update(try picture, it => Picture { ..it, name: photo(second).name })
+    :mark => update(try picture, it => it.with_mark(first, second, 2900, 1000))
+    :resize => update(try picture, it => it.resized(6000, 900 + 30 * Int(second)))
+    :star => update(try picture, it => Picture { ..it, is_favorite: not it.is_favorite })
+    :unlist => :remove_picture(try picture)
     :add_picture => :add_item(:picture(try picture?.id), to)
     :add_caption => :add_item(:caption(caption), to)
     :move => :move_item(try item_id, to)
     :swap => :swap_items(try item_id, try one_of(items, second)?.id)
-    :rewrite => :rewrite_caption(try item_id, caption)
+    :rewrite => rewrite(try one_of(items, first), caption)
     :take_off => :remove_item(try item_id)
     :pick => :arrange(page.id, try one_of(planner.offers(seen.brief(page.layout.items)), first))
     :replan => :replan(page.id)
@@ -178,7 +191,10 @@ fn change_for(seen: Album, move: Move, first: u8, second: u8) -> Change? {
     :reorder => :move_page(page.id, first % 5)
     :tear_out => :remove_page(page.id)
     :fill => :place_the_rest
-    :set_up => :set_up("Album {second}", Setup { paper: try one_of(Paper.all, first) })
+    :set_up => {
+      setup = Setup { paper: try one_of(Paper.all, first) }
+      :set_up(seen.settings(), Settings { title: "Album {second}", setup })
+    }
   }
 }
 
