@@ -29,6 +29,13 @@ pub fn open_item(id: Int) {
 
 fn close() { @current = none }
 
+// Otherwise the dialog would come back, for the next picture to be given that id.
+task close_once_picture_goes {
+  run while @current is some(:picture(id)) and session.album.picture(id) is none
+
+  close()
+}
+
 fn finish(change: Change) {
   if session.apply(change) { close() }
 }

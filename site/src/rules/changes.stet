@@ -63,12 +63,12 @@ pub fn changed(before: Album, change: Change) -> Album fails Refusal {
   var album = copy before
   match change {
     :add_pictures(pictures) => for picture in pictures { add_picture(edit album, picture) }
-    :update_picture(_, now) => update_picture(edit album, now)
-    :remove_picture(picture) => remove_picture(edit album, picture.id)
+    :update_picture(was, now) => update_picture(edit album, was, now)
+    :remove_picture(picture) => remove_picture(edit album, picture)
     :add_item(content, to) => add_item(edit album, content, to)
     :move_item(id, to) => move_item(edit album, id, to)
     :swap_items(id, other_id) => swap_items(edit album, id, other_id)
-    :rewrite_caption(id, _, now) => rewrite_caption(edit album, id, now)
+    :rewrite_caption(id, was, now) => rewrite_caption(edit album, id, was, now)
     :remove_item(id) => remove_items(edit album, item => item.id == id)
     :arrange(page_id, layout) => arrange(edit album, find_page(album, page_id), layout)
     :replan(page_id) => plan_again(edit album, find_page(album, page_id))
@@ -76,7 +76,7 @@ pub fn changed(before: Album, change: Change) -> Album fails Refusal {
     :move_page(id, to_index) => move_page(edit album, id, to_index)
     :remove_page(id) => remove_page(edit album, id)
     :place_the_rest => place_the_rest(edit album)
-    :set_up(_, now) => album = Album { ..album, title: now.title, setup: now.setup }
+    :set_up(was, now) => set_up(edit album, was, now)
   }
 
   if change is :update_picture(_, _) | :rewrite_caption(_, _, _) | :set_up(_, _) {
@@ -158,24 +158,35 @@ fn find_page(album: Album, id: Int) -> Int { album.page_index(id) else fail Refu
 
 fn find_item(album: Album, id: Int) -> (Int, Int) { album.locate(id) else fail Refusal.is_gone }
 
+fn find_picture(album: Album, picture: Picture) -> Int {
+  album.pictures.find(picture) else fail Refusal.is_stale
+}
+
+fn set_up(edit album: Album, was: Settings, now: Settings) {
+  if album.settings() != was { fail Refusal.is_stale }
+  album.title = now.title
+  album.setup = now.setup
+}
+
 fn add_picture(edit album: Album, picture: Picture) {
   if album.picture_named(picture.name) is some(other) { fail Refusal.name_is_taken(other.name) }
   id = take_id(edit album)
   album.pictures.push(Picture { ..picture, id })
 }
 
-fn update_picture(edit album: Album, picture: Picture) {
-  if album.picture_named(picture.name) is some(other) and other.id != picture.id {
+fn update_picture(edit album: Album, was: Picture, now: Picture) {
+  index = find_picture(album, was)
+  if album.picture_named(now.name) is some(other) and other.id != was.id {
     fail Refusal.name_is_taken(other.name)
   }
 
-  index = album.pictures.find_where(listed => listed.id == picture.id) else fail Refusal.is_gone
-  album.pictures[index] = picture
+  album.pictures[index] = Picture { ..now, id: was.id }
 }
 
-fn remove_picture(edit album: Album, id: Int) {
-  remove_items(edit album, item => item.content == :picture(id))
-  album.pictures.retain(picture => picture.id != id)
+fn remove_picture(edit album: Album, picture: Picture) {
+  _ = find_picture(album, picture)
+  remove_items(edit album, item => item.content == :picture(picture.id))
+  album.pictures.retain(listed => listed != picture)
 }
 
 fn remove_items(edit album: Album, should_go: fn(Item) -> Bool) {
@@ -246,10 +257,11 @@ fn swap_items(edit album: Album, id: Int, other_id: Int) {
 }
 
 // Undo in another tab can hand the caption's id to a picture, while its dialog is still open.
-fn rewrite_caption(edit album: Album, id: Int, caption: Caption) {
+fn rewrite_caption(edit album: Album, id: Int, was: Caption, now: Caption) {
   (page, index) = find_item(album, id)
-  if album.pages[page].layout.items[index].content is :picture(_) { fail Refusal.is_gone }
-  album.pages[page].layout.items[index].content = :caption(caption)
+  :caption(current) = album.pages[page].layout.items[index].content else fail Refusal.is_gone
+  if current != was { fail Refusal.is_stale }
+  album.pages[page].layout.items[index].content = :caption(now)
 }
 
 // A layout that was made before the page's items last changed is refused.

@@ -60,7 +60,10 @@ test "pictures of one shape swap without moving the cuts" {
 test "a layout from before an item left can't bring it back" {
   album = changed(album_of(2), :place_the_rest)
   stale = album.pages[0].layout
-  expect changed(changed(album, :remove_picture(album.pictures[0])), :arrange(0, stale)) fails Refusal.is_gone
+  expect changed(
+    changed(album, :remove_picture(album.pictures[0])),
+    :arrange(0, stale),
+  ) fails Refusal.is_gone
 }
 
 test "rewriting a caption never replaces a picture" {
