@@ -1,0 +1,30 @@
+// What the browser keeps, when another tab or the browser itself gets in the way.
+import json
+import test_tabs { BrowserTab, css }
+import ./helpers { open_simple_album, prints, put }
+import ./rules/album { Album, read_album }
+
+with test_tabs
+
+fn saved_album(tab: BrowserTab) -> Album {
+  read_album(tab.stored(:local, "album") else "") else panic("an album has been saved")
+}
+
+// A tab that's frozen, or in the back/forward cache, isn't told of another tab's saves.
+fn retitle_unheard(tab: BrowserTab) -> Album {
+  theirs = Album { ..saved_album(tab), title: "Theirs" }
+  tab.store(:local, "album", json.encode(theirs), is_heard: false)
+  theirs
+}
+
+test "a tab that missed another's save catches up, and doesn't save over it" {
+  tab = open_simple_album()
+  put(tab, ["Bay"])
+  _ = retitle_unheard(tab)
+  put(tab, ["Scan"])
+  expect tab.texts(css("h1")) == ["Theirs"]
+  expect tab.is_visible("The album has changed meanwhile, so that wasn't done.")
+  put(tab, ["Scan"])
+  tab.reload()
+  expect tab.texts(css("h1")) == ["Theirs"] and prints(tab).size == 2
+}
