@@ -28,3 +28,34 @@ test "a tab that missed another's save catches up, and doesn't save over it" {
   tab.reload()
   expect tab.texts(css("h1")) == ["Theirs"] and prints(tab).size == 2
 }
+
+test "whichever way that tab would have saved, the other's album stays, and is shown" {
+  tab = open_simple_album()
+  put(tab, ["Bay", "Scan"])
+  tab.click("Undo")
+  theirs = retitle_unheard(tab)
+  buttons = each(
+    "Undo",
+    "Redo",
+    "Favorite: Bay",
+    "Delete this page",
+    "Make pages for 2 unused pictures",
+    "Mark or edit Bay/Remove from album",
+    "New album/Replace",
+  )
+  for button in buttons.split('/') { tab.click(button) }
+  expect saved_album(tab) == theirs
+  expect tab.texts(css("h1")) == ["Theirs"] and tab.is_disabled("Undo")
+  expect tab.count(css("textarea")) == 0
+}
+
+test "while the browser's storage is full, work goes on, and it's all saved once there's room" {
+  tab = open_simple_album()
+  tab.set_storage_full(true)
+  put(tab, ["Bay", "Scan"])
+  expect prints(tab).size == 2 and tab.has_text(css("body"), "couldn't be saved")
+  tab.set_storage_full(false)
+  put(tab, ["Gran"])
+  tab.reload()
+  expect prints(tab).size == 3
+}
