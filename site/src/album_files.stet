@@ -25,8 +25,7 @@ action start_album() {
   skip if running
 
   if not await may_replace() { return }
-  session.replace_album(Album())
-  dialogs.open(:add_pictures)
+  if session.replace_album(Album()) { dialogs.open(:add_pictures) }
 }
 
 action open_copy(file: File) {

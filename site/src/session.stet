@@ -46,17 +46,30 @@ pub fn apply(change: Change) -> ignorable Bool {
     return false
   }
 
-  replace_album(next)
+  if not replace_album(next) { return false }
   if change is :add_page | :add_item(_, :new_page) { turn_to(@album.pages.size - 1) }
   true
 }
 
-pub fn replace_album(next: Album) {
-  if next == @album { return }
+// Returns false, and says why, if this tab was behind.
+pub fn replace_album(next: Album) -> ignorable Bool {
+  if catch_up() { return false }
+  if next == @album { return true }
   (index, page_id) = (@page_index, @page.id)
   @history.record(snapshot())
   @saved.set(next)
   turn_to(next.page_index(page_id) else index)
+  true
+}
+
+// A tab that was frozen may have missed another's saves, and mustn't write over them. Returns true,
+// and says so, if it had.
+fn catch_up() -> Bool {
+  shown = copy @album
+  @saved.read_again()
+  if @album == shown { return false }
+  toasts.show(explain(:is_gone), kind: :warning)
+  true
 }
 
 pub fn explain(refusal: Refusal) -> Text {
@@ -70,11 +83,13 @@ pub fn explain(refusal: Refusal) -> Text {
 }
 
 pub fn step_back() {
+  if catch_up() { return }
   var now = snapshot()
   if @history.undo(edit now) { restore(now) }
 }
 
 pub fn step_forward() {
+  if catch_up() { return }
   var now = snapshot()
   if @history.redo(edit now) { restore(now) }
 }

@@ -40,7 +40,7 @@ pub view Tray() {
 
 fn place_the_rest() {
   first = session.album.unplaced().first() else return
-  session.apply(:place_the_rest)
+  if not session.apply(:place_the_rest) { return }
   session.turn_to(session.album.pages_with(first.id)[0] - 1)
 }
 
