@@ -1,6 +1,6 @@
 // What the browser keeps, when another tab or the browser itself gets in the way.
 import json
-import test_tabs { BrowserTab, css }
+import test_tabs { BrowserTab, css, open_blank_tab, open_tab }
 import ./helpers { open_simple_album, prints, put }
 import ./rules/album { Album, read_album }
 
@@ -58,4 +58,23 @@ test "while the browser's storage is full, work goes on, and it's all saved once
   put(tab, ["Gran"])
   tab.reload()
   expect prints(tab).size == 3
+}
+
+// A test can't kill the browser. That loses the latest writes to :local, but none to :unsent.
+test "work outlasts a browser that's killed" {
+  tab = open_tab("/")
+  tab.click("New page")
+  tab.store(:local, "album", none, is_heard: false)
+  tab.reload()
+  expect tab.texts(css(".stage h2")) == ["Page 1 of 4"]
+}
+
+test "an album that an earlier version saved is opened, and goes on from there" {
+  tab = open_blank_tab()
+  tab.store(:local, "album", json.encode(Album { ..Album(), title: "Last year" }))
+  tab.visit("/")
+  expect tab.texts(css("h1")) == ["Last year"]
+  tab.click("New page")
+  tab.reload()
+  expect tab.texts(css("h1")) == ["Last year"] and tab.is_visible("Page 1 of 2")
 }
