@@ -1,4 +1,4 @@
-import test_tabs { css, open_tab }
+import test_tabs { TabStorageArea, css, open_tab }
 import ./helpers { open_simple_album, prints, put }
 
 with test_tabs
@@ -38,6 +38,6 @@ test "a file that isn't an album changes nothing" {
 
 test "the page says so if what the browser saved can't be read" {
   tab = open_tab("/")
-  tab.store(:local, "album", "nonsense")
+  tab.store(each(TabStorageArea.local, TabStorageArea.unsent), "album", "nonsense")
   expect tab.is_visible("The album that this browser saved can't be read, so here is the sample.")
 }

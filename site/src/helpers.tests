@@ -37,7 +37,7 @@ pub fn open_tower_album() -> BrowserTab {
 
 fn open_saved(album: Album) -> BrowserTab {
   tab = open_tab("/")
-  tab.store(:local, "album", json.encode(album))
+  tab.store(:unsent, "album", json.encode(album))
   tab
 }
 

@@ -7,13 +7,13 @@ import ./rules/album { Album, read_album }
 with test_tabs
 
 fn saved_album(tab: BrowserTab) -> Album {
-  read_album(tab.stored(:local, "album") else "") else panic("an album has been saved")
+  read_album(tab.stored(:unsent, "album") else "") else panic("an album has been saved")
 }
 
 // A tab that's frozen, or in the back/forward cache, isn't told of another tab's saves.
 fn retitle_unheard(tab: BrowserTab) -> Album {
   theirs = Album { ..saved_album(tab), title: "Theirs" }
-  tab.store(:local, "album", json.encode(theirs), is_heard: false)
+  tab.store(:unsent, "album", json.encode(theirs), is_heard: false)
   theirs
 }
 

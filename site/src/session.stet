@@ -15,11 +15,21 @@ var history = undo.History<Snapshot>.new(max_steps: 200)
 var open_page_id: Int? = none
 var selected_id: Int? = none
 
-live saved =
-  storage.slot("album", sample, from_text: read_album, on.outside_change: @history.clear())
+// This area outlasts a browser that's killed.
+live saved = storage.slot(
+  "album",
+  sample,
+  from_text: read_album,
+  area: :unsent,
+  on.outside_change: @history.clear(),
+)
 
-pub live album = @saved.value
-pub live is_unreadable = @saved.is_unreadable
+// Earlier versions kept the album here. It's only read, and only counts until the first save.
+live earlier = storage.slot("album", sample, from_text: read_album, area: :local)
+live has_saved = @saved.found is not none or @saved.is_unreadable
+
+pub live album = if @has_saved { @saved.value } else { @earlier.value }
+pub live is_unreadable = if @has_saved { @saved.is_unreadable } else { @earlier.is_unreadable }
 pub live sheets = sheet.sheets(@album)
 pub live page_index = @album.pages.find_where(page => page.id == @open_page_id) else 0
 pub live page = @album.pages[@page_index]
