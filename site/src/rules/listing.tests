@@ -34,3 +34,13 @@ test "every line that isn't blank is a picture or a problem" (text: Text) {
   expect listing.pictures.size + listing.problems.size
     == text.lines().count(line => not unicode.trim(line).is_empty())
 }
+
+test "thousands that are set apart aren't taken for a tiny picture" {
+  line = each("Beach 4 032 X 3 024", "Beach\t4 032\t3 024", "Beach;1 200;800", "Beach 4 032 x 800")
+  expect read_line(line) fails Mistake.grouped_digits
+}
+
+test "a name isn't mistaken for part of the size" {
+  expect read_line("Love you x 4032 x 3024").name == "Love you x"
+  expect read_line("IMG_2041,800x600").name == "IMG_2041"
+}
