@@ -44,3 +44,53 @@ test "a name isn't mistaken for part of the size" {
   expect read_line("Love you x 4032 x 3024").name == "Love you x"
   expect read_line("IMG_2041,800x600").name == "IMG_2041"
 }
+
+// What comes between the name and the width, and between the width and the height.
+const styles: List<(Text, Text)> = [
+  (" ", " x "), (" ", " X "), (" ", " * "), (" ", "×"), (" ", " "), (" (", " x "),
+  (", ", " x "), (", ", ", "), (",", "x"), (",", ","), (";", ";"), ("\t", "\t"),
+]
+
+test "in any style, plain sizes are read exactly, whatever the name ends with" (
+  width: Pixels,
+  height: Pixels,
+) {
+  for name in ["Beach", "Day 2", "IMG_2041", "Love you x", "Zoom 2x", "Malcolm X", "Room 101"] {
+    for (gap, separator) in styles {
+      line = "{name}{gap}{width}{separator}{height}"
+      picture = read_line(line) catch _ {
+        // Only a line that has something like "80 600" or "2,800" in it may be refused.
+        may_be_one_number = width < 100 and 100 <= height < 1000 and separator is " " | ","
+        may_join_name = name is "Day 2" | "Room 101" and gap == "," and 100 <= width < 1000
+        expect may_be_one_number or (may_join_name and separator != ",")
+        continue
+      }
+
+      expect picture == Picture { id: 0, name, width, height }
+    }
+  }
+}
+
+test "in any style, sizes with their thousands set apart are never read as other sizes" (
+  width: Pixels,
+  height: Pixels,
+) {
+  for mark in [",", " ", ".", "'", "\u{a0}"] {
+    for (gap, separator) in styles {
+      (across, down) = (width.with_commas().replace(",", mark), height.with_commas())
+      picture = read_line("Beach{gap}{across}{separator}{down.replace(",", mark)}") catch _ {
+        continue
+      }
+
+      // "Beach 1 200 x 800" and "Beach 1,200,800" are just how "Beach 1" would be listed.
+      may_be_name = gap == " " and (mark == " " or mark == separator)
+      is_ambiguous = may_be_name and height < 1000 and width % 1000 >= 100
+      expect picture.height == height
+      expect picture.width == if is_ambiguous { width % 1000 } else { width }
+    }
+  }
+}
+
+test "a number after the size isn't taken for the height" {
+  expect read_line("Beach 4032 {each("x", "X", "*", "×")} 3024 300") fails _
+}
