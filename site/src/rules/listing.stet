@@ -59,11 +59,27 @@ fn read_line(line: Str) -> Picture {
   if gap.is_empty() { fail Mistake.no_size }
 
   // Without these, "4,032 x 3,024" would be a picture of 3 by 24.
-  is_height_split = separator == "," and gap != "," and width.size < 3 and height.size == 3
-  is_width_split =
-    gap == "," and separator != "," and width.size == 3 and name[name.size - 1].is_digit()
-  if is_height_split or is_width_split or name.ends_with(" x") { fail Mistake.grouped_digits }
+  is_height_split = separator is "," | " " and width.size < 3 and height.size == 3
+  is_width_split = width.size == 3 and ends_with_thousands(name, gap, separator)
+  is_padded = [width, height].any(side => side.size == 3 and side.starts_with("0"))
+  if is_height_split or is_width_split or is_padded { fail Mistake.grouped_digits }
+  if ends_with_width(name) { fail Mistake.no_size }
   Picture { id: 0, name, width: pixels(width), height: pixels(height) }
+}
+
+// Whether the number that a name ends with belongs to the width, as in "Beach 1,200 x 800" or
+// "Beach; 1 200; 800". In "Day 1 200 x 800" and "Day 1,200,800", it's taken as part of the name.
+fn ends_with_thousands(take name: Text, gap: Str, separator: Str) -> Bool {
+  number = cut_end(edit name, digits)
+  if number.is_empty() or number.size > 3 or gap is not "," | " " { return false }
+  is_set_apart = not cut_end(edit name, after_name).replace(" ", "").is_empty()
+  is_set_apart or (gap == "," and separator != ",")
+}
+
+// The name is left with the real width if another number follows the size, as in "4032 x 3024 300".
+fn ends_with_width(take name: Text) -> Bool {
+  sign = cut_end(edit name, between_sizes)
+  sign is " x" | " X" | " *" and not cut_end(edit name, digits).is_empty()
 }
 
 fn pixels(number: Str) -> Pixels {
