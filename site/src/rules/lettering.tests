@@ -30,3 +30,10 @@ test "no letter is lost or added" (text: Text, width_mm: u8, height_mm: u8) {
   expect letter(text, width_mm, height_mm).lines.join("").replace(" ", "")
     == text.words().list().join("")
 }
+
+test "a line never ends partway through an emoji, or between a letter and its accent" {
+  sign = each("👨‍👩‍👧‍👦", "🇳🇿", "ที่", "e\u{301}")
+  for width_mm in u8(20)..120 {
+    for line in letter(sign.repeat(12), width_mm, 200).lines { expect line.replace(sign, "") == "" }
+  }
+}
