@@ -1,5 +1,6 @@
 // Breaks a caption into lines, at the largest size that fits its cell. The widths of letters are
 // generous estimates, so that a page breaks the same way whatever serif font the device has.
+import unicode
 import ./layout { Caption, CaptionStyle }
 import ./rect { Rect, in_mm }
 
@@ -9,7 +10,7 @@ pub const line_spacing = 1.35
 const padding_mm = 2.0
 const space_width = 0.28
 
-// A word that's wider than this may break anywhere, as text without spaces has to.
+// A word that's wider than this may break between letters, as text without spaces has to.
 const longest_word = 12.0
 
 table sizes_in_points(style: CaptionStyle) -> (Int, Int) {
@@ -29,6 +30,13 @@ table width_of(letter: Char) -> F64 {
   else                                   => 1.25
 }
 
+// A font that can't join the parts of a letter or an emoji draws them side by side.
+fn width_of_parts(letter: Str) -> F64 {
+  var width = 0.0
+  for part in letter.chars { width += width_of(part) }
+  width
+}
+
 // `lead` is the space before the word, unless it starts a line.
 type Word { text: Text, width: F64, lead: F64 }
 
@@ -41,9 +49,9 @@ pub fn Wording.new(caption: Caption) -> Wording {
   var words = List<Word>()
   for word in caption.text.words() {
     var letters = List<Word>()
-    for letter in word.chars {
+    for letter in unicode.graphemes(word) {
       lead = if letters.is_empty() { space_width } else { 0.0 }
-      letters.push(Word { text: "{letter}", width: width_of(letter), lead })
+      letters.push(Word { text: letter, width: width_of_parts(letter), lead })
     }
 
     width = letters.sum(letter => letter.width)
