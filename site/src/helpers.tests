@@ -35,7 +35,7 @@ pub fn open_tower_album() -> BrowserTab {
   open_saved(album)
 }
 
-fn open_saved(album: Album) -> BrowserTab {
+pub fn open_saved(album: Album) -> BrowserTab {
   tab = open_tab("/")
   tab.store(:unsent, "album", json.encode(album))
   tab

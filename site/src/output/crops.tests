@@ -1,5 +1,8 @@
 import test_tabs { BrowserTab, css, role }
-import ../helpers { open_simple_album, open_tower_album, put }
+import ../helpers { open_saved, open_simple_album, open_tower_album, put }
+import ../rules/album { Album, Page }
+import ../rules/layout { Item, Layout }
+import ../rules/picture { Picture }
 
 with test_tabs
 
@@ -48,6 +51,21 @@ test "a crop that starts below the picture's top is listed so" {
   tab.click(role(:tab, "Crop list"))
   expect tab.texts(role(:cell)).join("|")
     == "1A|Tower|3800 × 5000 px|0, 992|3800 × 2216 px|10.0, 93.1 mm|190.0 × 110.8 mm|508|"
+}
+
+test "a picture that's squeezed to a hairline is flagged for the printer too" {
+  layout = Layout { items: [Item { id: 2, content: :picture(1) }], height: 100 }
+  tab = open_saved(Album {
+    pictures: [Picture { id: 1, name: "Pier", width: 6000, height: 4000 }],
+    pages: [Page { id: 0, layout, is_by_hand: true }],
+    next_id: 3,
+  })
+
+  expect tab.texts(css("#paper .flag")) == ["Doesn't fit"]
+  tab.click(role(:tab, "Crop list"))
+  expect tab.texts(css("td .flag")) == ["Doesn't fit"]
+  tab.click("Download CSV")
+  expect tab.downloads()[0].text().lines()[1].ends_with(",Doesn't fit")
 }
 
 test "an empty list says what to do" {

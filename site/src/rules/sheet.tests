@@ -72,3 +72,12 @@ test "any picture, marked anywhere, gets a sheet under any cuts" (
   page = Page { id: 0, layout: Layout { items, cuts, width: block.0, height: block.1 } }
   expect sheets(Album { ..Album(), setup, pictures: [picture], pages: [page] })[0].slots.size == 9
 }
+
+test "a panorama that prints as a hairline in a narrow cell is flagged" {
+  var album = album_with([[:picture(2), :picture(1)]])
+  album.pictures[1] = album.pictures[1].resized(6000, 1000).with_mark(0, 0, 6000, 1000)
+  album.pages[0].layout.cuts[0] = Cut { axis: :side_by_side, share: 500 }
+
+  // Its cell is 10 × 200 mm, and its print is 10 × 1.7.
+  expect flags_of(album) == ["1A cramped"]
+}
