@@ -19,7 +19,7 @@ pub view CropList() {
     column("frame.x", "On page at", sortable: false),
     column("frame.width", "Printed size"),
     column("dpi", "Dpi", numeric: true),
-    column("is_coarse", "Flags", sortable: false),
+    column("flags", "Flags", sortable: false, has_data: false),
   ]
   live table = data_table.table(@rows, row => row.label, @columns, is_paged: false)
 
@@ -58,9 +58,8 @@ view Cell(row: Entry, field: Str) {
     "frame.x" => "{in_mm(row.frame.x).to_fixed(1)}, {in_mm(row.frame.y).to_fixed(1)} mm"
     "frame.width" => "{size_in_mm(row.frame)}"
     "dpi" => "{row.dpi}"
-    else => {
-      if row.is_coarse { <span class="flag">"Coarse"</span> " " }
-      if row.is_repeated { <span class="flag repeated">"Repeat"</span> }
+    else => for flag in row.flags {
+      <span class="flag" class.repeated={flag == :repeated}>{flag.label}</span> " "
     }
   }
 }

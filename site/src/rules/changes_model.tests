@@ -283,7 +283,7 @@ fn check_crop_list(album: Album) {
   for picture in album.pictures {
     own = rows.filter(row => row.name == picture.name)
     expect own.map(row => row.page) == album.pages_with(picture.id)
-    expect own.all(row => row.is_repeated == (own.size > 1))
+    expect own.all(row => row.flags.has(:repeated) == (own.size > 1))
   }
 }
 

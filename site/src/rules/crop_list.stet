@@ -2,7 +2,7 @@
 import csv
 import fields
 import ./rect { Rect, in_mm }
-import ./sheet { Print, Sheet, Slot }
+import ./sheet { Flag, Print, Sheet, Slot }
 
 const headings: List<Text> = [
   "Page", "Place", "Picture", "Original width (px)", "Original height (px)",
@@ -22,8 +22,7 @@ pub data Entry is fields.Fields {
   crop: Rect,
   frame: Rect,
   dpi: Int,
-  is_coarse: Bool,
-  is_repeated: Bool,
+  flags: List<Flag>,
 }
 
 // Each figure in the row is that of the slot's own print.
@@ -37,8 +36,7 @@ spec fn describes(row: Entry, slot: Slot, page: Int) -> Bool {
     and row.crop == crop
     and row.frame == frame
     and (frame.width == 0 or row.dpi == crop.width * 25_400_000 / frame.width)
-    and row.is_coarse == print.is_coarse
-    and row.is_repeated == print.is_repeated
+    and row.flags == slot.flags()
 }
 
 // A row for each of the sheet's prints, in order.
@@ -62,7 +60,6 @@ fn entry(page: Int, label: Str, print: Print) -> Entry {
     and result.original.contains(result.crop)
   claim if print.placement.picture.mark is some(mark) { result.crop.contains(mark) }
   claim result.frame.width * result.crop.height == result.frame.height * result.crop.width
-  claim result.is_coarse == print.is_coarse and result.is_repeated == print.is_repeated
 
   Print { placement, is_coarse, is_repeated } = print
   Entry {
@@ -73,16 +70,18 @@ fn entry(page: Int, label: Str, print: Print) -> Entry {
     crop: placement.crop,
     frame: placement.frame,
     dpi: placement.dpi(),
-    is_coarse,
-    is_repeated,
+    flags: Flag.all.filter(it => (it == :coarse and is_coarse) or (it == :repeated and is_repeated)),
   }
 }
 
-table flag_text(is_coarse: Bool, is_repeated: Bool) -> Str {
-  true  | true  => "Coarse and repeat"
-  true  | false => "Coarse"
-  false | true  => "Repeat"
-  false | false => ""
+// Such as "Coarse and repeat".
+fn flag_text(flags: [Flag]) -> Text {
+  var text = ""
+  for flag in flags {
+    if text.is_empty() { text.add(flag.label) } else { text.add(" and {flag.label.lower_ascii()}") }
+  }
+
+  text
 }
 
 pub fn to_csv(list: [Entry]) -> Text {
@@ -98,7 +97,7 @@ pub fn to_csv(list: [Entry]) -> Text {
     }
 
     writer.write_cell("{row.dpi}")
-    writer.write_cell(flag_text(row.is_coarse, row.is_repeated))
+    writer.write_cell(flag_text(row.flags))
     writer.end_row()
   }
 

@@ -7,8 +7,7 @@ const row = Entry {
   crop: Rect { x: 7, y: 9, width: 2000, height: 1000 },
   frame: Rect { x: 14_004_000, y: 20_256_000, width: 100_000_000, height: 50_000_000 },
   dpi: 508,
-  is_coarse: false,
-  is_repeated: true,
+  flags: [:repeated],
 }
 
 test "each figure is in its own column" {

@@ -92,11 +92,21 @@ fn fill(album: Album, item: Item, cell: Rect) -> Filling {
   }
 }
 
-pub type Flag = coarse | repeated | cramped
+pub table Flag | label: Str {
+  coarse | "Coarse"
+  repeated | "Repeat"
+  cramped | "Doesn't fit"
+}
+
+spec fn is_under_3_mm(frame: Rect) -> Bool { frame.width < 3_000_000 or frame.height < 3_000_000 }
 
 pub fn Slot.flags(self) -> List<Flag> {
   claim result.has(:coarse) == (@filling is :print(print) and print.is_coarse)
   claim result.has(:repeated) == (@filling is :print(print) and print.is_repeated)
+  claim result.has(:cramped) == match @filling {
+    :print(print) => is_under_3_mm(print.placement.frame)
+    :lettering(lettering) => not lettering.fits
+  }
 
   var flags = List<Flag>()
   match @filling {
