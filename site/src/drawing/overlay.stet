@@ -3,7 +3,7 @@
 import icons { Icon }
 import ../rules/rect { Rect, in_mm }
 import ../rules/setup { Paper }
-import ../rules/sheet { Sheet }
+import ../rules/sheet { Flag, Sheet }
 
 // A box over one part of the paper.
 pub view Over(area: Rect, paper: Paper, children: view(), ...div) {
@@ -29,10 +29,10 @@ pub view FlagBadges(sheet: Sheet) {
           <span class="flag"><Icon name={icons.triangle_alert}/>"{print.placement.dpi()} dpi"</span>
         }
         if print.is_repeated {
-          <span class="flag repeated"><Icon name={icons.images}/>"Repeat"</span>
+          <span class="flag repeated"><Icon name={icons.images}/>{Flag.repeated.label}</span>
         }
       }
-      if slot.flags().has(:cramped) { <span class="flag">"Doesn't fit"</span> }
+      if slot.flags().has(:cramped) { <span class="flag">{Flag.cramped.label}</span> }
     </Over>
   }
 }

@@ -1,8 +1,9 @@
 // The list that tells the printer which pixels of which picture go where.
 import csv
 import fields
+import ./placement { Placement }
 import ./rect { Rect, in_mm }
-import ./sheet { Flag, Print, Sheet, Slot }
+import ./sheet { Flag, Sheet, Slot }
 
 const headings: List<Text> = [
   "Page", "Place", "Picture", "Original width (px)", "Original height (px)",
@@ -48,29 +49,27 @@ pub fn entries(sheet: Sheet) -> List<Entry> {
 
   var found = List<Entry>()
   for slot in sheet.slots {
-    if slot.filling is :print(print) { found.push(entry(sheet.number, slot.label, print)) }
+    if slot.filling is :print(print) { found.push(entry(sheet.number, slot, print.placement)) }
   }
 
   found
 }
 
 // The rules are claimed again here, since these are the figures that the printer gets.
-fn entry(page: Int, label: Str, print: Print) -> Entry {
-  claim result.original == print.placement.picture.bounds()
-    and result.original.contains(result.crop)
-  claim if print.placement.picture.mark is some(mark) { result.crop.contains(mark) }
+fn entry(page: Int, slot: Slot, placement: Placement) -> Entry {
+  claim result.original == placement.picture.bounds() and result.original.contains(result.crop)
+  claim if placement.picture.mark is some(mark) { result.crop.contains(mark) }
   claim result.frame.width * result.crop.height == result.frame.height * result.crop.width
 
-  Print { placement, is_coarse, is_repeated } = print
   Entry {
     page,
-    label,
+    label: slot.label,
     name: placement.picture.name,
     original: placement.picture.bounds(),
     crop: placement.crop,
     frame: placement.frame,
     dpi: placement.dpi(),
-    flags: Flag.all.filter(it => (it == :coarse and is_coarse) or (it == :repeated and is_repeated)),
+    flags: slot.flags(),
   }
 }
 

@@ -8,8 +8,8 @@ import ./placement { Placement, place }
 import ./rect { Rect, inch, millimeter }
 import ./setup { Paper, Setup, is_inside_margins }
 
-// Moving cuts by hand can squeeze a cell below this, where its picture would vanish unnoticed.
-const least_cell_side = 3 * millimeter
+// Moving cuts by hand can squeeze a print below this, where it would vanish unnoticed.
+const least_print_side = 3 * millimeter
 
 pub data Print { placement: Placement, is_coarse: Bool, is_repeated: Bool }
 
@@ -93,9 +93,9 @@ fn fill(album: Album, item: Item, cell: Rect) -> Filling {
 }
 
 pub table Flag | label: Str {
-  coarse | "Coarse"
-  repeated | "Repeat"
-  cramped | "Doesn't fit"
+  coarse       | "Coarse"
+  repeated     | "Repeat"
+  cramped      | "Doesn't fit"
 }
 
 spec fn is_under_3_mm(frame: Rect) -> Bool { frame.width < 3_000_000 or frame.height < 3_000_000 }
@@ -113,7 +113,8 @@ pub fn Slot.flags(self) -> List<Flag> {
     :print(print) => {
       if print.is_coarse { flags.push(:coarse) }
       if print.is_repeated { flags.push(:repeated) }
-      if min(@cell.width, @cell.height) < least_cell_side { flags.push(:cramped) }
+      frame = print.placement.frame
+      if min(frame.width, frame.height) < least_print_side { flags.push(:cramped) }
     }
     :lettering(lettering) => if not lettering.fits { flags.push(:cramped) }
   }
