@@ -1,4 +1,4 @@
-// Favorites on pages like real ones, with up to nine items, marked areas and captions.
+// The offers for pages like real ones, with up to nine items, favorites, marked areas and captions.
 import random
 import ./judge { Piece }
 import ./layout { Caption, Item, Layout, max_items }
@@ -122,4 +122,17 @@ test "favorites lead even if they're all panoramas that can't be cropped" (seed:
   }
 
   expect_favorites_to_lead(brief)
+}
+
+fn expect_captions_to_fit(brief: Brief) {
+  for offer in offers(brief) {
+    for index, cell in offer.cells(brief.setup) {
+      :caption(wording) = brief.pieces[offer.items[index].id] else continue
+      expect wording.letter(cell).fits
+    }
+  }
+}
+
+test "two long captions fit beside five pictures, on A5 with wide margins" {
+  expect_captions_to_fit(any_page(7, 3525))
 }
