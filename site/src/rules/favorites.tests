@@ -136,3 +136,11 @@ fn expect_captions_to_fit(brief: Brief) {
 test "two long captions fit beside five pictures, on A5 with wide margins" {
   expect_captions_to_fit(any_page(7, 3525))
 }
+
+test "captions fit in every offer, even on crowded pages of the smallest paper" {
+  set_time_limit(120s)
+  for seed in 0..60 {
+    brief = any_page(7 + seed % 3, seed)
+    expect_captions_to_fit(Brief { ..brief, setup: Setup { ..brief.setup, paper: :a5_landscape } })
+  }
+}
