@@ -32,9 +32,11 @@ pub fn fair_shares(pieces: [Piece], setup: Setup) -> List<F64> {
   weights.map(weight => weight / total)
 }
 
+fn is_sliver(cell: Rect) -> Bool { min(cell.width, cell.height) < shortest_side }
+
 // How badly a cell's shape and size suit a piece.
 pub fn misfit(piece: Piece, cell: Rect, setup: Setup) -> F64 {
-  sliver = if min(cell.width, cell.height) < shortest_side { unacceptable } else { 0.0 }
+  sliver = if is_sliver(cell) { unacceptable } else { 0.0 }
   match piece {
     :picture(picture) => sliver + picture_misfit(picture, cell, setup)
     :caption(wording) => sliver + caption_misfit(wording, cell)
@@ -54,7 +56,8 @@ fn picture_misfit(picture: Picture, cell: Rect, setup: Setup) -> F64 {
 }
 
 fn caption_misfit(wording: Wording, cell: Rect) -> F64 {
-  shrinkage = wording.shrinkage(cell) else return unacceptable
+  // The cost grows with the overflow, so that tuning can tell which way to go.
+  shrinkage = wording.shrinkage(cell) else return unacceptable * wording.overflow(cell)
   tallness = F64(cell.height) / F64(max(cell.width, 1))
   0.8 * shrinkage + 0.06 * min(tallness, 10.0)
 }
@@ -100,6 +103,16 @@ fn lead_of_favorites(pieces: [Piece], cells: [Rect]) -> F64 {
 
   smallest = favorites.min() else return plain_lead
   if largest_other == 0.0 { plain_lead } else { max(smallest, 1.0) / largest_other }
+}
+
+// Whether every caption fits its cell, and no cell is a sliver.
+pub fn all_fit(pieces: [Piece], cells: [Rect]) -> Bool {
+  for index, piece in pieces {
+    if is_sliver(cells[index]) { return false }
+    if piece is :caption(wording) and wording.shrinkage(cells[index]) is none { return false }
+  }
+
+  true
 }
 
 pub fn all_sharp(pieces: [Piece], cells: [Rect], setup: Setup) -> Bool {

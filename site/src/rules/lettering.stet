@@ -77,6 +77,17 @@ pub fn Wording.shrinkage(self, cell: Rect) -> F64? {
   1.0 - F64(points) / F64(sizes_in_points(@style).1)
 }
 
+// How many times too small a cell is for the words, at their smallest size.
+pub fn Wording.overflow(self, cell: Rect) -> F64 {
+  points = sizes_in_points(@style).0
+  em = F64(points) * mm_per_point
+  widest = @words.map(word => word.width).max() else 0.0
+  lines = F64(@line_starts(in_ems(cell.width, points)).size)
+  across = (widest * em + 2.0 * padding_mm) / max(in_mm(cell.width), 1.0)
+  down = (lines * line_spacing * em + 2.0 * padding_mm) / max(in_mm(cell.height), 1.0)
+  max(across, down)
+}
+
 pub fn Wording.letter(self, cell: Rect) -> Lettering {
   fitting = @largest_fit(cell)
   points = fitting else sizes_in_points(@style).0

@@ -57,6 +57,8 @@ fn best_layouts(brief: Brief) -> List<Layout> {
 
   fair = trials.filter(trial => judge.favorites_lead(trial.pieces, trial.layout.cells(setup)))
   if not fair.is_empty() { trials = fair }
+  fitting = trials.filter(trial => judge.all_fit(trial.pieces, trial.layout.cells(setup)))
+  if not fitting.is_empty() { trials = fitting }
   trials.sort_with((a, b) => a.cost < b.cost)
   var chosen = varied(trials, setup)
   if not chosen.any(trial => trial.is_sharp(setup)) and trials[0].sharpened(setup) is some(sharp) {
