@@ -144,3 +144,17 @@ test "captions fit in every offer, even on crowded pages of the smallest paper" 
     expect_captions_to_fit(Brief { ..brief, setup: Setup { ..brief.setup, paper: :a5_landscape } })
   }
 }
+
+fn is_sharp(offer: Layout, brief: Brief) -> Bool {
+  for index, cell in offer.cells(brief.setup) {
+    :picture(picture) = brief.pieces[offer.items[index].id] else continue
+    if place(picture, cell).dpi() < brief.setup.dpi { return false }
+  }
+
+  true
+}
+
+test "a sharp arrangement is offered for five items that have 46 mm each when they're sharp" {
+  brief = any_page(5, 1723)
+  expect offers(brief).any(offer => is_sharp(offer, brief))
+}
