@@ -158,3 +158,19 @@ test "a sharp arrangement is offered for five items that have 46 mm each when th
   brief = any_page(5, 1723)
   expect offers(brief).any(offer => is_sharp(offer, brief))
 }
+
+// Each is sharp up to 76 × 52 mm, which is large enough to use.
+test "a page whose favorites are small scans is always offered a sharp arrangement" {
+  set_time_limit(120s)
+  for seed in 0..100 {
+    var brief = any_page(2 + seed % 5, seed)
+    brief.setup.dpi = 300
+    for id in 0..brief.pieces.size {
+      (width, height) = if id % 2 == 0 { (900, 620) } else { sizes[(seed + id) % 4] }
+      brief.pieces[id] =
+        :picture(Picture { id, name: "{id}", width, height, is_favorite: id % 2 == 0 })
+    }
+
+    expect offers(brief).any(offer => is_sharp(offer, brief))
+  }
+}
