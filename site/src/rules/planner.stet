@@ -55,13 +55,13 @@ fn best_layouts(brief: Brief) -> List<Layout> {
     trials.extend([filled, roomy])
   }
 
-  fair = trials.filter(trial => judge.favorites_lead(trial.pieces, trial.layout.cells(setup)))
+  fair = trials.filter(trial => trial.is_fair(setup))
   if not fair.is_empty() { trials = fair }
-  fitting = trials.filter(trial => judge.all_fit(trial.pieces, trial.layout.cells(setup)))
+  fitting = trials.filter(trial => trial.fits(setup))
   if not fitting.is_empty() { trials = fitting }
   trials.sort_with((a, b) => a.cost < b.cost)
   var chosen = varied(trials, setup)
-  if not chosen.any(trial => trial.is_sharp(setup)) and trials[0].sharpened(setup) is some(sharp) {
+  if sharp_alternative(chosen, setup) is some(sharp) {
     chosen.truncate(max_offers - 1)
     chosen.push(sharp)
   }
@@ -69,8 +69,22 @@ fn best_layouts(brief: Brief) -> List<Layout> {
   chosen.map(trial => trial.layout)
 }
 
+fn Trial.is_fair(self, setup: Setup) -> Bool { judge.favorites_lead(@pieces, @layout.cells(setup)) }
+
+fn Trial.fits(self, setup: Setup) -> Bool { judge.all_fit(@pieces, @layout.cells(setup)) }
+
 fn Trial.is_sharp(self, setup: Setup) -> Bool {
   judge.all_sharp(@pieces, @layout.cells(setup), setup)
+}
+
+// If they're all coarse, the best one that can be made sharp.
+fn sharp_alternative(ranked: [Trial], setup: Setup) -> Trial? {
+  if ranked.any(trial => trial.is_sharp(setup)) { return none }
+  for trial in ranked {
+    if trial.sharpened(setup) is some(sharp) { return sharp }
+  }
+
+  none
 }
 
 // The same arrangement, shrunk until nothing in it is coarse, unless that would spoil it.
@@ -79,10 +93,14 @@ fn Trial.sharpened(self, setup: Setup) -> Trial? {
   while not trial.is_sharp(setup) {
     trial.layout.width = trial.layout.width * 49 / 50
     trial.layout.height = trial.layout.height * 49 / 50
+    trial.cost = cost_of(trial.layout, @pieces, setup)
+
+    // The gaps don't shrink, so the cells shrink unevenly, which can cost a favorite its lead.
+    if not trial.is_fair(setup) { trial = trial.tuned(cut_dials(trial.layout), setup) }
+    if not trial.is_fair(setup) or not trial.fits(setup) { return none }
   }
 
-  trial.cost = cost_of(trial.layout, @pieces, setup)
-  if trial.cost < judge.unacceptable / F64(@pieces.size) { trial } else { none }
+  trial
 }
 
 // Leaves out what looks like an earlier arrangement, and what's far worse than the best. It's more
@@ -124,7 +142,7 @@ fn cost_of(layout: Layout, pieces: [Piece], setup: Setup) -> F64 {
 }
 
 // Turns the dials for as long as that helps, in smaller and smaller steps.
-fn Trial.tuned(self, dials: [Dial], setup: Setup) -> Trial {
+fn Trial.tuned(take self, dials: [Dial], setup: Setup) -> Trial {
   var trial = self
   for step in tuning_steps {
     loop {
