@@ -7,6 +7,8 @@ with test_tabs
 const png_of_3_by_2 =
   "iVBORw0KGgoAAAANSUhEUgAAAAMAAAACAQAAAAC1D1u3AAAADElEQVR4nGNgYGAAAAAEAAH2FzhVAAAAAElFTkSuQmCC"
 
+const drop_hint = "To list photo files, press Add pictures, and drop them on the list there."
+
 test "a list is added only once all of it is right" {
   tab = open_simple_album()
   tab.click("Add pictures")
@@ -35,4 +37,14 @@ test "photo files are measured, and other files are reported" {
   tab.drop_files(css("textarea"), ["notes.txt", "dot.png"])
   expect becomes_true(3s, () => tab.value(css("textarea")) == "dot.png 3 x 2")
   expect tab.is_visible("This browser can't read notes.txt. Type its size instead.")
+  expect not tab.is_visible(drop_hint)
+}
+
+test "a photo that's dropped anywhere else doesn't take the page's place" {
+  tab = open_simple_album()
+  tab.add_file("dot.png", "image/png", codec.from_base64(png_of_3_by_2) else panic("it's base64"))
+  place = each("#paper", ".tray", "h1", "dialog h2", "dialog footer")
+  if place.starts_with("dialog") { tab.click("Add pictures") }
+  tab.drop_files(css(place), ["dot.png"])
+  expect tab.is_visible(drop_hint)
 }
