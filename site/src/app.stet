@@ -25,8 +25,14 @@ fn show(chosen: Screen) {
   session.select(none)
 }
 
+// Otherwise the browser would open the file in the page's place.
+fn catch_stray_files(event: TextEvent) {
+  if event.files.is_empty() { return }
+  toasts.show("To list photo files, press Add pictures, and drop them on the list there.")
+}
+
 view Page() {
-  <div class="app" on.keydown={keys.press(event)}>
+  <div class="app" on.keydown={keys.press(event)} on.drop={catch_stray_files(event)}>
     <TopBar/>
     if session.is_unreadable {
       <p class="alert warning">

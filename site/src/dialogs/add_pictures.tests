@@ -41,10 +41,13 @@ test "photo files are measured, and other files are reported" {
 }
 
 test "a photo that's dropped anywhere else doesn't take the page's place" {
+  set_time_limit(120s)
   tab = open_simple_album()
   tab.add_file("dot.png", "image/png", codec.from_base64(png_of_3_by_2) else panic("it's base64"))
-  place = each("#paper", ".tray", "h1", "dialog h2", "dialog footer")
-  if place.starts_with("dialog") { tab.click("Add pictures") }
-  tab.drop_files(css(place), ["dot.png"])
-  expect tab.is_visible(drop_hint)
+  for place in ["#paper", ".tray", "h1", "dialog h2", "dialog footer"] {
+    if place == "dialog h2" { tab.click("Add pictures") }
+    expect becomes_true(20s, () => not tab.is_visible(drop_hint))
+    tab.drop_files(css(place), ["dot.png"])
+    expect tab.is_visible(drop_hint)
+  }
 }
