@@ -40,6 +40,7 @@ pub fn offers(brief: Brief) -> List<Layout> {
 }
 
 fn best_layouts(brief: Brief) -> List<Layout> {
+  proved require not brief.items.is_empty()
   claim not result.is_empty()
 
   setup = brief.setup
@@ -55,10 +56,8 @@ fn best_layouts(brief: Brief) -> List<Layout> {
     trials.extend([filled, roomy])
   }
 
-  fair = trials.filter(trial => trial.is_fair(setup))
-  if not fair.is_empty() { trials = fair }
-  fitting = trials.filter(trial => trial.fits(setup))
-  if not fitting.is_empty() { trials = fitting }
+  prefer(edit trials, trial => trial.is_fair(setup))
+  prefer(edit trials, trial => trial.fits(setup))
   trials.sort_with((a, b) => a.cost < b.cost)
   var chosen = varied(trials, setup)
   if sharp_alternative(chosen, setup) is some(sharp) {
@@ -67,6 +66,14 @@ fn best_layouts(brief: Brief) -> List<Layout> {
   }
 
   chosen.map(trial => trial.layout)
+}
+
+// Keeps only the good ones, unless there are none.
+fn prefer(edit trials: List<Trial>, is_good: fn(Trial) -> Bool) {
+  claim trials.is_empty() == old trials.is_empty()
+
+  good = trials.filter(is_good)
+  if not good.is_empty() { trials = good }
 }
 
 fn Trial.is_fair(self, setup: Setup) -> Bool { judge.favorites_lead(@pieces, @layout.cells(setup)) }

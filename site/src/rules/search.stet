@@ -27,13 +27,19 @@ type Search { shares: List<F64>, best: List<Choice> }
 
 // For each way to make the page's first cut, the best way to go on. The most promising are first.
 pub fn sketches(pieces: [Piece], setup: Setup, limit: Size) -> List<Sketch> {
+  proved require limit > 0 and not pieces.is_empty()
+  claim not result.is_empty()
+
   if pieces.size == 1 { return [Sketch { order: [0], cuts: [] }] }
   search = Search(pieces, setup)
   everything = (1 << pieces.size) - 1
   area = setup.printable()
   shape = square_shape + steps_for(F64(area.width) / F64(area.height))
   var openings = List<Choice>()
-  for first in first_parts(everything) {
+  prove everything > 1 and everything % 2 == 1
+  for done, first in first_parts(everything) {
+    invariant done == 0 or not openings.is_empty()
+
     for axis in Axis.all {
       turns = search.turns(everything, first, axis)
       openings.push(Choice { first, axis, cost: search.cost_of(everything, first, shape, turns) })
@@ -103,6 +109,9 @@ fn Search.follow_best(self, group: Group, shape: Int) -> Sketch {
 // The ways to split a group in two. Its earliest piece stays in the first part, which keeps the
 // pieces roughly in order, and leaves out mirror images.
 fn first_parts(group: Group) -> List<Group> {
+  // The first piece can always be split from the others.
+  claim if group > 1 and group % 2 == 1 { not result.is_empty() }
+
   earliest = 1 << group.trailing_zeros()
   rest = group - earliest
   var parts = List<Group>(), second = rest
