@@ -175,6 +175,9 @@ fn add_picture(edit album: Album, picture: Picture) {
 }
 
 fn update_picture(edit album: Album, was: Picture, now: Picture) {
+  claim if succeeds and (old album).lists_all() { album.lists_all() }
+  claim if succeeds and tells_pictures_apart(old album) { tells_pictures_apart(album) }
+
   index = find_picture(album, was)
   if album.picture_named(now.name) is some(other) and other.id != was.id {
     fail Refusal.name_is_taken(other.name)
@@ -184,6 +187,9 @@ fn update_picture(edit album: Album, was: Picture, now: Picture) {
 }
 
 fn remove_picture(edit album: Album, picture: Picture) {
+  claim if succeeds and (old album).lists_all() { album.lists_all() }
+  claim if succeeds and tells_pictures_apart(old album) { tells_pictures_apart(album) }
+
   _ = find_picture(album, picture)
   remove_items(edit album, item => item.content == :picture(picture.id))
   album.pictures.retain(listed => listed != picture)
