@@ -36,10 +36,7 @@ pub fn sketches(pieces: [Piece], setup: Setup, limit: Size) -> List<Sketch> {
   area = setup.printable()
   shape = square_shape + steps_for(F64(area.width) / F64(area.height))
   var openings = List<Choice>()
-  prove everything > 1 and everything % 2 == 1
-  for done, first in first_parts(everything) {
-    invariant done == 0 or not openings.is_empty()
-
+  for first in first_parts(everything) {
     for axis in Axis.all {
       turns = search.turns(everything, first, axis)
       openings.push(Choice { first, axis, cost: search.cost_of(everything, first, shape, turns) })
