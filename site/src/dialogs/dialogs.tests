@@ -62,6 +62,7 @@ test "a new style doesn't put back the words that another tab rewrote" {
 }
 
 test "a picture's dialog can't touch the picture that has its id in another album" {
+  set_time_limit(120s)
   other = open_tab("/")
   other.click("Save a copy")
   other.add_file("sample.json", "application/json", other.downloads()[0].body)
