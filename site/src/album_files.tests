@@ -3,6 +3,8 @@ import ./helpers { open_simple_album, prints, put }
 
 with test_tabs
 
+const unreadable_notice = "The album that this browser saved can't be read, so here is the sample."
+
 test "a new album goes straight to listing pictures" {
   tab = open_tab("/")
   tab.click("New album")
@@ -39,5 +41,23 @@ test "a file that isn't an album changes nothing" {
 test "the page says so if what the browser saved can't be read" {
   tab = open_tab("/")
   tab.store(each(TabStorageArea.local, TabStorageArea.unsent), "album", "nonsense")
-  expect tab.is_visible("The album that this browser saved can't be read, so here is the sample.")
+  expect tab.is_visible(unreadable_notice)
+}
+
+test "an album that has nearly run out of ids outlasts an addition and a reload" {
+  (next_id, listing, button) = each(
+    (281_474_976_710_655, "New one 4032 x 3024", "Add 1 picture"),
+    (281_474_976_710_654, "A 4032 x 3024\nB 4032 x 3024\nC 4032 x 3024", "Add 3 pictures"),
+  )
+  tab = open_tab("/")
+  edited = Album { ..sample, title: "Edited", next_id }
+  tab.add_file("copy.json", "application/json", json.encode(edited).bytes)
+  tab.type("Open a copy", "copy.json")
+  tab.click("Add pictures")
+  tab.type(css("textarea"), listing)
+  tab.click(button)
+  shown = tab.texts(css("h1, .picture-card"))
+  tab.reload()
+  expect not tab.is_visible(unreadable_notice)
+  expect tab.texts(css("h1, .picture-card")) == shown and shown[0] == "Edited"
 }
