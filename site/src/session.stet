@@ -67,10 +67,12 @@ pub fn replace_album(next: Album) -> ignorable Bool {
   if next == @album { return true }
   (index, page_id) = (@page_index, @page.id)
   @history.record(snapshot())
-  @saved.set(next)
+  store(next)
   turn_to(next.page_index(page_id) else index)
   true
 }
+
+fn store(next: Album) { @saved.set(next) }
 
 // A tab that was frozen may have missed another's saves, and mustn't write over them. Returns true,
 // and says so, if it had.
@@ -107,6 +109,6 @@ pub fn step_forward() {
 fn snapshot() -> Snapshot { Snapshot { album: @album, page_id: @page.id } }
 
 fn restore(past: Snapshot) {
-  @saved.set(past.album)
+  store(past.album)
   open_page(past.page_id)
 }
