@@ -1,5 +1,4 @@
 import icons { Icon }
-import json
 import widgets/dialog
 import widgets/tabs
 import widgets/toasts
@@ -10,11 +9,9 @@ import ./editor/editor { Editor }
 import ./editor/keys
 import ./output/crops { CropList }
 import ./output/proofs { Proofs }
-import ./rules/album { read_album }
 import ./session
 
-// Every album that the page saves can be opened again, just as it was.
-claim before session.store(album) { read_album(json.encode(album)) == album }
+// Nothing goes around `store`, which only takes an album that can be opened again.
 claim never uses Storage.set except [session.store]
 
 table Screen | label: Str {

@@ -1,8 +1,9 @@
 // What the browser keeps, when another tab or the browser itself gets in the way.
 import json
 import test_tabs { BrowserTab, css, open_blank_tab, open_tab }
-import ./helpers { open_simple_album, prints, put }
+import ./helpers { open_saved, open_simple_album, prints, put }
 import ./rules/album { Album, read_album }
+import ./rules/sample { sample }
 
 with test_tabs
 
@@ -77,4 +78,16 @@ test "an album that an earlier version saved is opened, and goes on from there" 
   tab.click("New page")
   tab.reload()
   expect tab.texts(css("h1")) == ["Last year"] and tab.is_visible("Page 1 of 2")
+}
+
+test "the last id can be used, and then whatever needs another is refused, with a message" {
+  tab = open_saved(Album { ..sample, next_id: 281_474_976_710_654 })
+  put(tab, ["Picnic"])
+  full = saved_album(tab)
+  expect full.next_id == 281_474_976_710_655
+  tab.click(each("New page", "Put Picnic on this page", "Make pages for 3 unused pictures"))
+  expect tab.is_visible("That would make the album unreadable, so it wasn't done.")
+  expect saved_album(tab) == full
+  tab.click("Undo")
+  expect saved_album(tab).pages == sample.pages and tab.is_disabled("Undo")
 }

@@ -61,18 +61,33 @@ pub fn apply(change: Change) -> ignorable Bool {
   true
 }
 
-// Returns false, and says why, if this tab was behind.
+// Returns false, and says why, if this tab was behind or the album can't be saved.
 pub fn replace_album(next: Album) -> ignorable Bool {
   if catch_up() { return false }
   if next == @album { return true }
-  (index, page_id) = (@page_index, @page.id)
-  @history.record(snapshot())
-  store(next)
+  (index, page_id, before) = (@page_index, @page.id, snapshot())
+  if not save(next) { return false }
+  @history.record(before)
   turn_to(next.page_index(page_id) else index)
   true
 }
 
-fn store(next: Album) { @saved.set(next) }
+// Returns false, and says why, if the album couldn't be opened again, as when its ids have run out.
+fn save(next: Album) -> Bool {
+  if not next.is_sound() {
+    toasts.show("That would make the album unreadable, so it wasn't done.", kind: :warning)
+    return false
+  }
+
+  store(next)
+  true
+}
+
+fn store(next: Album) {
+  proved require next.is_sound()
+
+  @saved.set(next)
+}
 
 // A tab that was frozen may have missed another's saves, and mustn't write over them. Returns true,
 // and says so, if it had.
@@ -109,6 +124,5 @@ pub fn step_forward() {
 fn snapshot() -> Snapshot { Snapshot { album: @album, page_id: @page.id } }
 
 fn restore(past: Snapshot) {
-  store(past.album)
-  open_page(past.page_id)
+  if save(past.album) { open_page(past.page_id) }
 }

@@ -118,7 +118,7 @@ pub spec fn tells_pictures_apart(album: Album) -> Bool {
   }
 }
 
-// What every change keeps true, and what a saved album is checked for when it's read.
+// What an album is checked for, both before it's saved and when it's read.
 pub fn Album.is_sound(self) -> Bool {
   items = @pages.flat_map(page => page.layout.items)
   ids = @pictures.map(picture => picture.id)
@@ -134,4 +134,8 @@ pub fn read_album(text: Str) -> Album? {
 
   album = try json.try_decode<Album>(text)
   if album.is_sound() { album } else { none }
+}
+
+pub proof fn sound_album_opens_as_it_was(album: Album) {
+  claim if album.is_sound() { read_album(json.encode(album)) == album }
 }
