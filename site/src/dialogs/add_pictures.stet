@@ -7,6 +7,7 @@ import widgets/toasts
 import ../drawing/placeholder { Thumbnail }
 import ../rules/listing { Listing, read_listing }
 import ../session
+import ./escape { escape_guard }
 
 const most_previews = 12
 const most_problems = 3
@@ -15,6 +16,8 @@ pub view AddPictures(on.close) {
   var text = ""
   live listing = read_listing(@text, session.album)
   live is_ready = @listing.problems.is_empty() and not @listing.pictures.is_empty()
+  live has_work = not @text.is_blank() or list_files.running
+  live escape = escape_guard(@has_work, on.close: on.close())
 
   action list_files(files: List<File>) {
     queue if running
@@ -25,7 +28,7 @@ pub view AddPictures(on.close) {
     }
   }
 
-  <AlertDialog aria-label="Add pictures" class="listing" on.close={on.close()}>
+  <AlertDialog aria-label="Add pictures" class="listing" on.close={@escape.leave()}>
     <form
       on.submit={if @is_ready and session.apply(:add_pictures(@listing.pictures)) { on.close() }}
     >

@@ -2,6 +2,7 @@
 import unicode
 import widgets/dialog { AlertDialog }
 import ../rules/layout { Caption, CaptionStyle }
+import ./escape { escape_guard }
 
 table label_of(style: CaptionStyle) -> Str {
   :title => "Title"
@@ -12,12 +13,14 @@ pub view EditCaption(caption: Caption, on.save: Caption, on.close) {
   var text = caption.text
   var style = caption.style
   live words: Text = unicode.trim(@text)
+  live has_work = @text != caption.text or @style != caption.style
+  live escape = escape_guard(@has_work, on.close: on.close())
 
   fn save() {
     if not @words.is_empty() { on.save(Caption { text: @words, style: @style }) }
   }
 
-  <AlertDialog aria-label="Caption" on.close={on.close()}>
+  <AlertDialog aria-label="Caption" on.close={@escape.leave()}>
     <form on.submit={save()}>
       <hgroup>
         <h2>"Caption"</h2>

@@ -1,0 +1,130 @@
+import test_tabs { BrowserTab, css, open_tab }
+import ../helpers { open_simple_album }
+
+with test_tabs
+
+fn is_asking(tab: BrowserTab) -> Bool { tab.is_visible("Discard what you've entered?") }
+
+fn is_closed(tab: BrowserTab) -> Bool { tab.count(css("dialog")) == 0 }
+
+test "60 lines outlast any number of Escapes, until they're discarded" {
+  set_time_limit(120s)
+  tab = open_simple_album()
+  saved = tab.stored(:unsent, "album")
+  lines = List.filled_by(60, index => "Photo {index} 4032 x 3024").join("\n")
+  tab.click("Add pictures")
+  tab.paste(css("textarea"), lines)
+
+  // Measuring moves the test to Chromium, which has its own rules for repeated Escapes.
+  box = tab.bounding_box(css("textarea"))
+  for _ in 0..each(3, 8) {
+    tab.press("escape")
+    expect is_asking(tab)
+    tab.press("escape")
+    expect not is_asking(tab) and tab.is_focused(css("textarea"))
+  }
+
+  expect tab.value(css("textarea")) == lines and tab.bounding_box(css("textarea")) == box
+  tab.press("escape")
+  tab.click("Discard")
+  expect is_closed(tab) and tab.stored(:unsent, "album") == saved and tab.is_disabled("Undo")
+}
+
+test "with nothing entered, Escape closes a dialog at once" {
+  tab = open_simple_album()
+  for button in ["Add pictures", "Add caption", css("#setup")] {
+    tab.click(button)
+    expect not is_closed(tab)
+    tab.press("escape")
+    expect is_closed(tab)
+  }
+}
+
+// Escape asks about the entry, and keeps it. Once it has been put back, there's nothing to lose.
+fn check_field(tab: BrowserTab, button: Str, field: Str, entry: Str) {
+  saved = tab.stored(:unsent, "album")
+  tab.click(button)
+  was = tab.value(field)
+  tab.type(field, entry)
+  shown = tab.screen()
+  for _ in 0..2 {
+    tab.press("escape")
+    expect is_asking(tab)
+    tab.click("Keep editing")
+    expect tab.screen() == shown
+  }
+
+  tab.type(field, was)
+  tab.press("escape")
+  expect is_closed(tab) and tab.stored(:unsent, "album") == saved
+}
+
+test "Escape asks about each field, just while it's changed" {
+  set_time_limit(120s)
+  tab = open_simple_album()
+  check_field(tab, "Add pictures", css("textarea"), "Half a li")
+  check_field(tab, "Add caption", "Words", "Low tide")
+  for (field, entry) in [
+    ("Title", "Winter"),
+    ("Title", ""),
+    ("Paper", "A4 portrait"),
+    ("Print resolution, in dpi", "240"),
+    ("Print resolution, in dpi", "many"),
+    ("Print resolution, in dpi", "24"),
+    ("Margin", "25"),
+    ("Gap between pictures", "10"),
+  ] {
+    check_field(tab, css("#setup"), field, entry)
+  }
+}
+
+test "after keeping a caption's or the setup's changes, Cancel discards them without asking" {
+  tab = open_simple_album()
+  tab.click("Add caption")
+  tab.type("Words", "Low tide")
+  tab.click("Save")
+  tab.click("1A: “Low tide”")
+  saved = tab.stored(:unsent, "album")
+  for part in ["words", "style", "resolution"] {
+    tab.click(if part == "resolution" { css("#setup") } else { "Edit words…" })
+    match part {
+      "words" => tab.type("Words", "High tide")
+      "style" => tab.click("Title")
+      else => tab.type("Print resolution, in dpi", "240")
+    }
+
+    tab.press("escape")
+    tab.click("Keep editing")
+    tab.click("Cancel")
+    expect is_closed(tab) and tab.stored(:unsent, "album") == saved
+  }
+
+  expect tab.texts(css("#paper text")) == ["Low tide"] and tab.has_text(css("#setup"), "300 dpi")
+  tab.click("Edit words…")
+  tab.press("escape")
+  expect is_closed(tab)
+}
+
+test "Escape with another key held, or a click outside the setup, asks too" {
+  tab = open_simple_album()
+  tab.click(css("#setup"))
+  tab.type("Title", "Winter")
+  tab.press("alt+escape")
+  tab.click("Keep editing")
+  tab.point_at(css("dialog"), -20.0, -20.0)
+  tab.pointer_down()
+  tab.pointer_up()
+  tab.click("Keep editing")
+  expect tab.value("Title") == "Winter"
+}
+
+test "what another tab changes isn't this dialog's work" {
+  tab = open_simple_album()
+  tab.click(css("#setup"))
+  other = open_tab("/")
+  other.click(css("#setup"))
+  other.type("Title", "Winter")
+  other.click("Save")
+  tab.press("escape")
+  expect is_closed(tab)
+}
