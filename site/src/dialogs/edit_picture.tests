@@ -84,6 +84,15 @@ test "a typed area and a corrected size are both saved, and the star is kept" {
   expect mark_in_hundreds(tab) == [1, 9, 5, 21]
 }
 
+test "a typed area that isn't a number can't be saved" {
+  tab = open_simple_album()
+  tab.click("Mark or edit Bay")
+  for entry in ["", " ", "far", "100"] {
+    tab.type("Left", entry)
+    expect tab.is_enabled("Save") == (entry == "100")
+  }
+}
+
 test "a name that's taken is refused, and the dialog stays open" {
   tab = edit_bay()
   tab.type("Name", " gran ")

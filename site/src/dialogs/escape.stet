@@ -2,10 +2,18 @@
 import widgets/dialog
 
 pub helper escape_guard(has_work: Bool, on.close) {
-  pub action leave() {
-    skip if running
+  pub var is_asking = false
 
-    if not has_work or await may_discard() { on.close() }
+  pub fn leave() {
+    if has_work { @is_asking = true } else { on.close() }
+  }
+
+  // The question goes when this stops, as it does if the dialog closes for some other reason.
+  task ask {
+    run while @is_asking
+
+    if await may_discard() { on.close() }
+    @is_asking = false
   }
 
   // The key is kept from the browser. After a few presses in a row, Chromium would send each one to
@@ -13,7 +21,7 @@ pub helper escape_guard(has_work: Bool, on.close) {
   task hear_escape {
     loop {
       await Window.wait_for_key("Escape")
-      if leave.running { leave.stop() } else { leave() }
+      if @is_asking { @is_asking = false } else { leave() }
     }
   }
 }

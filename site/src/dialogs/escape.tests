@@ -3,6 +3,8 @@ import ../helpers { open_simple_album }
 
 with test_tabs
 
+const mark_fields: List<Text> = ["Left", "Top", "Width", "Height"]
+
 fn is_asking(tab: BrowserTab) -> Bool { tab.is_visible("Discard what you've entered?") }
 
 fn is_closed(tab: BrowserTab) -> Bool { tab.count(css("dialog")) == 0 }
@@ -32,7 +34,9 @@ test "60 lines outlast any number of Escapes, until they're discarded" {
 
 test "with nothing entered, Escape closes a dialog at once" {
   tab = open_simple_album()
-  for button in ["Add pictures", "Add caption", css("#setup")] {
+  for button in [
+    "Add pictures", "Add caption", css("#setup"), "Mark or edit Bay", "Mark or edit Scan",
+  ] {
     tab.click(button)
     expect not is_closed(tab)
     tab.press("escape")
@@ -126,5 +130,61 @@ test "what another tab changes isn't this dialog's work" {
   other.type("Title", "Winter")
   other.click("Save")
   tab.press("escape")
+  expect is_closed(tab)
+}
+
+test "a mark that's drawn outlasts Escape, and once it's saved there's nothing to ask" {
+  tab = open_simple_album()
+  tab.click("Mark or edit Scan")
+  tab.point_at(css(".marker"), 40.0, 40.0)
+  tab.pointer_down()
+  tab.point_at(css(".marker"), 200.0, 150.0)
+  tab.pointer_up()
+  drawn = mark_fields.map(field => tab.value(field))
+  tab.press("escape")
+  tab.click("Keep editing")
+  tab.click("Save")
+  tab.click("Mark or edit Scan")
+  expect mark_fields.map(field => tab.value(field)) == drawn
+  tab.press("escape")
+  expect is_closed(tab)
+}
+
+test "Escape asks about each of a picture's fields, even in the middle of a number" {
+  set_time_limit(120s)
+  tab = open_simple_album()
+  for (field, entry) in [
+    ("Name", "Low tide"),
+    ("Pixels wide", "8000"),
+    ("Pixels wide", "4000x"),
+    ("Pixels high", "0"),
+    ("Left", "30000"),
+    ("Top", "20"),
+    ("Width", ""),
+    ("Height", "tall"),
+  ] {
+    check_field(tab, "Mark or edit Bay", field, entry)
+  }
+}
+
+test "a typed area that Escape interrupted is still saved" {
+  tab = open_simple_album()
+  tab.click("Mark or edit Bay")
+  tab.type("Left", "100")
+  for _ in 0..2 { tab.press("escape") }
+  if each(true, false) { tab.press("enter") } else { tab.click("Save") }
+  tab.click("Mark or edit Bay")
+  expect mark_fields.map(field => tab.value(field)) == ["100", "200", "800", "600"]
+}
+
+test "Escape asks about a cleared mark, and the question goes if the picture does" {
+  tab = open_simple_album()
+  tab.click("Mark or edit Bay")
+  tab.click("Clear mark")
+  tab.press("escape")
+  expect is_asking(tab)
+  other = open_tab("/")
+  other.click("Mark or edit Bay")
+  other.click("Remove from album")
   expect is_closed(tab)
 }
