@@ -7,6 +7,11 @@ import ./rules/picture { Picture }
 import ./rules/rect { Rect }
 import ./rules/setup { Paper, Setup }
 
+pub const whatsapp_names: List<Text> =
+  List.filled_by(8, index => "WhatsApp Image 2026-07-14 at 18.32.11 ({index + 1}).jpeg")
+
+pub const wide_names: List<Text> = List.filled_by(9, index => "{"W".repeat(59)}{index + 1}")
+
 // An album whose figures can be worked out by hand. Its one page is empty, and has 200 mm each way
 // inside its margins. Bay and Scan each fill half of that exactly, and Gran fills all of it.
 pub fn open_simple_album(paper: Paper = :small_square) -> BrowserTab {
@@ -35,6 +40,14 @@ pub fn open_tower_album() -> BrowserTab {
   open_saved(album)
 }
 
+// An album whose only page has a picture for each name.
+pub fn open_page_of(names: [Text]) -> BrowserTab {
+  pictures = names.map(name => Picture { id: 0, name, width: 4032, height: 3024 })
+  var album = changed(Album(), :add_pictures(pictures))
+  for id in 1..=names.size { album = changed(album, :add_item(:picture(id), :page(0))) }
+  open_saved(album)
+}
+
 pub fn open_saved(album: Album) -> BrowserTab {
   tab = open_tab("/")
   tab.store(:unsent, "album", json.encode(album))
@@ -55,4 +68,22 @@ pub fn prints(tab: BrowserTab, within: Str = "#paper") -> List<Text> {
 
     "{tab.attribute(target, "viewBox") else ""} at {frame.join(" ")}"
   })
+}
+
+// Whether each match of `outer` has all of its one `inner` in its box. An inline element's box goes
+// round all of its text, even what's cut off.
+pub fn has_room_for(tab: BrowserTab, outer: Str, inner: Str) -> Bool {
+  (boxes, parts) = (tab.bounding_boxes(css(outer)), tab.bounding_boxes(css("{outer} {inner}")))
+  for index, box in boxes {
+    part = parts[index]
+    spare = [
+      part.x - box.x,
+      part.y - box.y,
+      box.x + box.width - part.x - part.width,
+      box.y + box.height - part.y - part.height,
+    ]
+    if spare.any(pixels => pixels < -0.5) { return false }
+  }
+
+  boxes.size == parts.size
 }

@@ -1,5 +1,6 @@
 header { display: flex; align-items: center; justify-content: space-between; }
-h2 { overflow: hidden; text-overflow: ellipsis; white-space: nowrap; }
+header button { flex: none; }
+.words { overflow: hidden; text-overflow: ellipsis; white-space: nowrap; }
 
 dl { display: grid; grid-template-columns: auto 1fr; gap: 2px 12px; margin: 0; font-size: 13px; }
 dt { margin: 0; color: var(--muted-foreground); font-weight: 400; }

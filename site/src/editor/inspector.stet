@@ -2,6 +2,7 @@
 import icons { Icon }
 import widgets/menus { Menu, MenuItem }
 import ../dialogs/dialogs
+import ../drawing/picture_name { PictureName }
 import ../rules/phrases { explain_flag, percent, size_in_mm }
 import ../rules/placement { Placement }
 import ../rules/sheet { Slot }
@@ -10,7 +11,11 @@ import ../session
 pub view Inspector(slot: Slot) {
   <section class="inspector" aria-label="Selected item">
     <header>
-      <h2>{slot.name()}</h2>
+      if slot.filling is :print(_) {
+        <h2><PictureName name={slot.name()}/></h2>
+      } else {
+        <h2 class="words">{slot.name()}</h2>
+      }
       <button class="ghost icon small" aria-label="Deselect" on.click={session.select(none)}>
         <Icon name={icons.x}/>
       </button>

@@ -40,14 +40,7 @@ ul {
   user-select: none;
 }
 
-strong {
-  display: block;
-  margin-top: 4px;
-  overflow: hidden;
-  font-weight: 500;
-  text-overflow: ellipsis;
-  white-space: nowrap;
-}
+strong { display: block; margin-top: 4px; font-weight: 500; }
 
 .picture-card small {
   display: flex;

@@ -1,6 +1,7 @@
 // The list of the album's pictures.
 import icons { Icon }
 import ../dialogs/dialogs
+import ../drawing/picture_name { PictureName }
 import ../drawing/placeholder { Thumbnail }
 import ../rules/picture { Picture }
 import ../session
@@ -82,7 +83,7 @@ view Card(picture: Picture) {
     >
       <Icon name={icons.plus}/>
     </button>
-    <strong>{picture.name}</strong>
+    <strong><PictureName name={picture.name}/></strong>
     <small>
       <span class="pixels">"{picture.width} × {picture.height}"</span>
       <span class="uses" class.unused={@pages.is_empty()} class.repeated={@pages.size > 1}>
