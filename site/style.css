@@ -45,16 +45,17 @@ h2 { font-size: 19px; }
 
 @page { size: landscape; margin: 12mm; }
 
-/* A proof's sheet is 30 mm wider than its paper and 70 mm taller, for the trim marks and the key. */
-@page small_square { size: 240mm 280mm; margin: 8mm; }
+/* A proof's sheet is 30 mm wider than its paper and 150 mm taller, for the trim marks and the key.
+   On the narrowest paper, that's room for nine names of eight lines each. */
+@page small_square { size: 240mm 360mm; margin: 8mm; }
 .paper-small_square { page: small_square; }
-@page large_square { size: 330mm 370mm; margin: 8mm; }
+@page large_square { size: 330mm 450mm; margin: 8mm; }
 .paper-large_square { page: large_square; }
-@page a5_landscape { size: 240mm 218mm; margin: 8mm; }
+@page a5_landscape { size: 240mm 298mm; margin: 8mm; }
 .paper-a5_landscape { page: a5_landscape; }
-@page a4_landscape { size: 327mm 280mm; margin: 8mm; }
+@page a4_landscape { size: 327mm 360mm; margin: 8mm; }
 .paper-a4_landscape { page: a4_landscape; }
-@page a4_portrait { size: 240mm 367mm; margin: 8mm; }
+@page a4_portrait { size: 240mm 447mm; margin: 8mm; }
 .paper-a4_portrait { page: a4_portrait; }
-@page a3_landscape { size: 450mm 367mm; margin: 8mm; }
+@page a3_landscape { size: 450mm 447mm; margin: 8mm; }
 .paper-a3_landscape { page: a3_landscape; }

@@ -23,7 +23,7 @@
   font-weight: 600;
 }
 
-h3, li > * { overflow: hidden; text-overflow: ellipsis; white-space: nowrap; }
+h3 { overflow: hidden; text-overflow: ellipsis; white-space: nowrap; }
 h3 { margin: 6mm 0 2mm; font: 17px/1.3 var(--font-heading); }
 h3 small { margin-left: 8px; }
 small { color: #6f675d; font: 11px/1.3 var(--font-sans); }
@@ -36,7 +36,7 @@ ul {
   padding: 0;
 }
 
-li { display: grid; margin: 0; font-size: 12px; line-height: 1.3; }
+li { display: grid; align-content: start; margin: 0; font-size: 12px; line-height: 1.3; }
 
 @media screen {
   .proofs {

@@ -2,6 +2,7 @@
 import icons { Icon }
 import ../drawing/overlay { FlagBadges, Over }
 import ../drawing/paper { SheetDrawing }
+import ../drawing/picture_name { PictureName }
 import ../rules/crop_list { entries }
 import ../rules/sheet { Sheet }
 import ../session
@@ -40,7 +41,7 @@ view Proof(sheet: Sheet) {
         for print in @prints key print.label {
           crop = print.crop
           <li>
-            <span><b>{print.label}</b>" {print.name}"</span>
+            <span><b>{print.label}</b>" "<PictureName name={print.name}/></span>
             <small>"{crop.width} × {crop.height} from {crop.x}, {crop.y} · {print.dpi} dpi"</small>
           </li>
         }

@@ -1,5 +1,8 @@
-import test_tabs { css, role }
-import ../helpers { open_simple_album, open_tower_album, prints, put }
+import test_tabs { css, open_tab, role }
+import ../helpers {
+  has_room_for, open_page_of, open_simple_album, open_tower_album, prints, put, whatsapp_names,
+  wide_names,
+}
 
 with test_tabs
 
@@ -38,4 +41,37 @@ test "on paper, a proof is at its true size, without the controls" {
   tab.set_printing(true)
   expect (tab.bounding_box(css(".sheet")).width / 96.0 * 25.4).to_fixed(1) == "210.0"
   expect not tab.is_visible("Print or save as PDF")
+}
+
+test "names from a phone are whole in the keys of the pages that are made for them" {
+  tab = open_tab("/")
+  tab.click("New album")
+  tab.paste(css("textarea"), whatsapp_names.map(name => "{name} 4032 x 3024").join("\n"))
+  tab.click("Add 8 pictures")
+  tab.click("Make pages for 8 unused pictures")
+  tab.click(role(:tab, "Proofs"))
+  expect tab.texts(css(".proof .picture-name")).sorted() == whatsapp_names
+  expect has_room_for(tab, ".proof li", ".picture-name")
+}
+
+test "the widest names are whole in a key, on a wide screen and on a phone" {
+  tab = open_page_of(wide_names)
+  tab.click(role(:tab, "Proofs"))
+  expect tab.texts(css(".proof .picture-name")).sorted() == wide_names
+  for width in [1280, 360] {
+    tab.resize(width, 800)
+    expect has_room_for(tab, ".proof li", ".picture-name")
+    expect not tab.overflows_horizontally(css("html, .proof ul, .proof li small"))
+  }
+}
+
+test "a name of 100 letters is shortened in the key, but not in the crop list or its file" {
+  name = "a".repeat(50) + "b".repeat(50)
+  tab = open_page_of([name])
+  tab.click(role(:tab, "Proofs"))
+  expect tab.texts(css(".proof li span")) == ["1A {"a".repeat(29)}…{"b".repeat(30)}"]
+  tab.click(role(:tab, "Crop list"))
+  expect tab.texts(css("td.name")) == [name] and not tab.overflows_horizontally(css("td.name"))
+  tab.click("Download CSV")
+  expect tab.downloads()[0].text().lines()[1].starts_with("1,1A,{name},")
 }
