@@ -3,6 +3,7 @@ import editing { Draft }
 import unicode
 import widgets/dialog { AlertDialog }
 import ../drawing/paper { Cropped }
+import ../drawing/picture_name { PictureName }
 import ../rules/picture { Picture, Pixels }
 import ../rules/placement { place }
 import ../rules/rect { Rect, millimeter }
@@ -73,6 +74,7 @@ pub view EditPicture(picture: Picture, on.close) {
     <form on.submit={save()}>
       <hgroup>
         <h2 tabindex="-1" autofocus>"Mark what matters"</h2>
+        <p><strong><PictureName name={@opened_with.name}/></strong></p>
         <p>"Drag over the place where your photo's subject is. No crop will cut into it."</p>
       </hgroup>
       <div class="body">

@@ -1,5 +1,5 @@
-import test_tabs { css }
-import ../helpers { has_room_for, open_page_of, whatsapp_names, wide_names }
+import test_tabs { css, role }
+import ../helpers { has_room_for, open_page_of, put, whatsapp_names, wide_names }
 
 with test_tabs
 
@@ -23,4 +23,23 @@ test "a name of over 60 characters keeps both its ends" {
   tab.click(css(".hotspot"))
   shown = "a".repeat(29) + "…" + "b".repeat(30)
   expect tab.texts(css(".picture-card strong, .inspector h2")) == [shown, shown]
+}
+
+test "no other place cuts a name short, even on a phone" {
+  set_time_limit(120s)
+  tab = open_page_of(wide_names[..3])
+  put(tab, [wide_names[0]])
+  tab.resize(360, 800)
+  expect tab.count(css(".check")) == 2 and not tab.overflows_horizontally(css("aside, .check"))
+  tab.click(css(".hotspot[aria-label$='W2']"))
+  tab.click("Swap with…")
+  expect has_room_for(tab, "[role=menuitem]", "span")
+  expect not tab.overflows_horizontally(role(:menu))
+  tab.press("escape")
+  tab.click("Mark area…")
+  expect tab.texts(css("dialog .picture-name")) == [wide_names[1]]
+  expect has_room_for(tab, "dialog", ".picture-name")
+  tab.click("Cancel")
+  tab.click(role(:tab, "Crop list"))
+  expect not tab.overflows_horizontally(css("td.name"))
 }

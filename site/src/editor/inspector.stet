@@ -54,7 +54,9 @@ view SwapMenu(item_id: Int) {
   <Menu class="small" disabled={@others.is_empty()}>
     view label() { "Swap with…" }
     for other in @others {
-      <MenuItem on.click={session.apply(:swap_items(item_id, other.id))}>{other.name()}</MenuItem>
+      <MenuItem on.click={session.apply(:swap_items(item_id, other.id))}>
+        <span class="other">{other.name()}</span>
+      </MenuItem>
     }
   </Menu>
 }
