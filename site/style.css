@@ -14,6 +14,7 @@
 
 h1, h2 { margin: 0; font-family: var(--font-heading); font-weight: 500; letter-spacing: 0; }
 h2 { font-size: 19px; }
+dialog.confirm h2 { margin-bottom: 16px; }
 
 .flag {
   display: inline-flex;

@@ -7,7 +7,7 @@ dt { margin: 0; color: var(--muted-foreground); font-weight: 400; }
 dd { margin: 0; text-align: right; font-variant-numeric: tabular-nums; }
 
 .actions { display: grid; grid-template-columns: 1fr 1fr; gap: 6px; }
-.other { overflow-wrap: anywhere; white-space: normal; }
+.other { padding-block: 4px; overflow-wrap: anywhere; white-space: normal; }
 
 @media (max-width: 999px) {
   .inspector {
