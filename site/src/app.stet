@@ -9,6 +9,7 @@ import ./editor/editor { Editor }
 import ./editor/keys
 import ./output/crops { CropList }
 import ./output/proofs { Proofs }
+import ./rules/phrases { paper_name }
 import ./session
 
 // Nothing goes around `store`, which only takes an album that can be opened again.
@@ -94,7 +95,7 @@ view TopBar() {
       <button id="setup" data-tip="Title, paper and resolution" on.click={dialogs.open(:setup)}>
         <Icon name={icons.settings_2}/>
         <span>
-          <span class="wide-only">"{session.album.setup.paper.label} · "</span>
+          <span class="wide-only">"{paper_name(session.album.setup)} · "</span>
           "{session.album.setup.dpi} dpi"
         </span>
       </button>

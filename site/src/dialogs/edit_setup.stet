@@ -3,26 +3,37 @@ import editing { Draft }
 import unicode
 import widgets/dialog { Dialog }
 import ../rules/album { Album, Settings }
-import ../rules/setup { Dpi, Gap, Margin, Paper, Setup }
+import ../rules/setup { Dpi, Gap, Margin, PageSize, Paper, Setup }
 import ../session
 import ./escape { escape_guard }
 
 pub view EditSetup(album: Album, on.close) {
   var opened_with = album.settings()
   var title = album.title
-  var paper = album.setup.paper
+
+  // This is none for a custom size.
+  var paper: Paper? = if album.setup.custom_size is none { album.setup.paper } else { none }
   var margin_mm: Margin = album.setup.margin_mm
   var gap_mm: Gap = album.setup.gap_mm
 
   // Unlike a plain var, a Draft keeps half a number through the click on Keep editing.
   var dpi = Draft<Dpi>.of(@opened_with.setup.dpi)
+  var custom_size = Draft<PageSize>.of(@opened_with.setup.size())
   live new_title: Text = unicode.trim(@title)
-  live chosen = @dpi.value().map(chosen_dpi => Settings {
-    title: @new_title,
-    setup: Setup { paper: @paper, dpi: chosen_dpi, margin_mm: @margin_mm, gap_mm: @gap_mm },
-  })
+  live chosen = chosen_setup().map(setup => Settings { title: @new_title, setup })
 
   live escape = escape_guard(@chosen != @opened_with, on.close: on.close())
+
+  // Returns none while a field holds something that's refused.
+  fn chosen_setup() -> Setup? {
+    Setup {
+      paper: @paper else @opened_with.setup.paper,
+      custom_size: if @paper is none { some(try @custom_size.value()) } else { none },
+      dpi: try @dpi.value(),
+      margin_mm: @margin_mm,
+      gap_mm: @gap_mm,
+    }
+  }
 
   fn save() {
     if @chosen is some(chosen) and session.apply(:set_up(@opened_with, chosen)) { on.close() }
@@ -36,8 +47,22 @@ pub view EditSetup(album: Album, on.close) {
         "Paper"
         <select value={edit @paper}>
           for choice in Paper.all { <option value={choice.name}>{choice.label}</option> }
+          <option value="">"Custom size"</option>
         </select>
       </label>
+      if @paper is none {
+        <div class="pair">
+          <label>
+            "Page width, in mm" <input inputmode="decimal" value={edit @custom_size.width}/>
+          </label>
+          <label>
+            "Page height, in mm" <input inputmode="decimal" value={edit @custom_size.height}/>
+          </label>
+          <small class={if @custom_size.value() is none { "danger" } else { "muted" }}>
+            "Each is from 120 to 450 mm, with one decimal at most."
+          </small>
+        </div>
+      }
       <label>
         "Print resolution, in dpi"
         <input aria-label="Print resolution, in dpi" inputmode="numeric" value={edit @dpi}/>

@@ -35,3 +35,41 @@ test "a resolution that makes no sense can't be saved" {
   tab.type("Print resolution, in dpi", each("", "0", "many"))
   expect tab.is_disabled("Save")
 }
+
+test "a custom size is taken to the tenth, saved, and undone" {
+  tab = open_simple_album()
+  put(tab, ["Gran"])
+  tab.click(css(".offer:nth-child(1)"))
+  tab.click(css("#setup"))
+  tab.type("Paper", "Custom size")
+  tab.type("Page width, in mm", "203.2")
+  tab.type("Page height, in mm", "450")
+  tab.click("Save")
+  expect tab.attribute(css("#paper .sheet"), "viewBox") == "0 0 203.2 450"
+  tab.click("Undo")
+  expect tab.attribute(css("#paper .sheet"), "viewBox") == "0 0 210 210"
+  tab.click("Redo")
+  tab.reload()
+  expect tab.has_text(css("#setup"), "203.2 × 450 mm")
+  tab.click(css("#setup"))
+  expect tab.value("Page width, in mm") == "203.2"
+  tab.type("Paper", "A4 portrait")
+  tab.click("Save")
+  expect tab.attribute(css("#paper .sheet"), "viewBox") == "0 0 210 297"
+}
+
+test "a custom length is from 120 to 450 mm, in tenths, and anything else is refused" {
+  tab = open_simple_album()
+  tab.click(css("#setup"))
+  tab.type("Paper", "Custom size")
+  field = each("Page width, in mm", "Page height, in mm")
+  for entry in ["119.9", "450.1", "200.05", "", "-200", "wide"] {
+    tab.type(field, entry)
+    expect tab.is_disabled("Save") and tab.count(css("dialog small.danger")) == 1
+  }
+
+  for entry in ["120", "450.0", "203.2"] {
+    tab.type(field, entry)
+    expect not tab.is_disabled("Save") and tab.count(css("dialog small.danger")) == 0
+  }
+}

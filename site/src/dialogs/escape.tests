@@ -72,6 +72,7 @@ test "Escape asks about each field, just while it's changed" {
     ("Title", "Winter"),
     ("Title", ""),
     ("Paper", "A4 portrait"),
+    ("Paper", "Custom size"),
     ("Print resolution, in dpi", "240"),
     ("Print resolution, in dpi", "many"),
     ("Print resolution, in dpi", "24"),
@@ -79,6 +80,16 @@ test "Escape asks about each field, just while it's changed" {
     ("Gap between pictures", "10"),
   ] {
     check_field(tab, css("#setup"), field, entry)
+  }
+}
+
+test "Escape asks about a custom size, even one that would be refused" {
+  tab = open_simple_album()
+  tab.click(css("#setup"))
+  tab.type("Paper", "Custom size")
+  tab.click("Save")
+  for field in ["Page width, in mm", "Page height, in mm"] {
+    for entry in ["203.2", "20", ""] { check_field(tab, css("#setup"), field, entry) }
   }
 }
 

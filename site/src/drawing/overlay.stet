@@ -2,28 +2,28 @@
 // size.
 import icons { Icon }
 import ../rules/rect { Rect, in_mm }
-import ../rules/setup { Paper }
+import ../rules/setup { PageLength, PageSize }
 import ../rules/sheet { Flag, Sheet }
 
 // A box over one part of the paper.
-pub view Over(area: Rect, paper: Paper, children: view(), ...div) {
+pub view Over(area: Rect, size: PageSize, children: view(), ...div) {
   <div
     class="over"
-    style.left="{percent_of(area.x, paper.width_mm)}%"
-    style.top="{percent_of(area.y, paper.height_mm)}%"
-    style.width="{percent_of(area.width, paper.width_mm)}%"
-    style.height="{percent_of(area.height, paper.height_mm)}%"
+    style.left="{percent_of(area.x, size.width)}%"
+    style.top="{percent_of(area.y, size.height)}%"
+    style.width="{percent_of(area.width, size.width)}%"
+    style.height="{percent_of(area.height, size.height)}%"
     ...
   >
     children()
   </div>
 }
 
-fn percent_of(length: Int, whole_mm: Int) -> F64 { 100.0 * in_mm(length) / F64(whole_mm) }
+fn percent_of(length: Int, side: PageLength) -> F64 { 100.0 * in_mm(length) / F64(side) }
 
 pub view FlagBadges(sheet: Sheet) {
   for slot in sheet.slots {
-    <Over class="flags" area={slot.extent()} paper={sheet.paper}>
+    <Over class="flags" area={slot.extent()} size={sheet.size}>
       if slot.filling is :print(print) {
         if print.is_coarse {
           <span class="flag"><Icon name={icons.triangle_alert}/>"{print.placement.dpi()} dpi"</span>

@@ -8,7 +8,7 @@ import ./placeholder { Placeholder }
 pub view SheetDrawing(sheet: Sheet, shows_marks: Bool = false) {
   <svg
     class="sheet"
-    viewBox="0 0 {sheet.paper.width_mm} {sheet.paper.height_mm}"
+    viewBox="0 0 {F64(sheet.size.width)} {F64(sheet.size.height)}"
     aria-hidden="true"
   >
     for slot in sheet.slots {

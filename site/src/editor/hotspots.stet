@@ -8,7 +8,7 @@ import ./carrying
 pub view Hotspots(sheet: Sheet) {
   for slot in sheet.slots {
     is_selected = session.selected?.id == slot.id
-    <Over area={slot.extent()} paper={sheet.paper}>
+    <Over area={slot.extent()} size={sheet.size}>
       <button
         class="plain hotspot"
         class.lifted={carrying.load == some(:item(slot.id))}

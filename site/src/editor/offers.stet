@@ -10,7 +10,7 @@ import ../session
 pub view Offers() {
   live brief = session.album.brief(session.page.layout.items)
   live offers = planner.offers(@brief)
-  live paper = session.album.setup.paper
+  live size = session.album.setup.size()
 
   <section aria-label="Arrangements">
     <h2>"Arrangements"</h2>
@@ -26,7 +26,7 @@ pub view Offers() {
         "These crop little and give favorites more room. The best comes first."
       }
     </p>
-    <div class="offers" class.tall={@paper.height_mm >= @paper.width_mm}>
+    <div class="offers" class.tall={@size.height >= @size.width}>
       for index, layout in @offers key index { <Offer layout={layout} number={index + 1}/> }
     </div>
   </section>

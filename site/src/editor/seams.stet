@@ -26,7 +26,7 @@ fn move_cut(index: Int, pixels: Int) {
   setup = session.album.setup
   paper = page.rect("#paper") else return
   seam = moved.seams(setup).get(index) else return
-  distance = F64(pixels) / paper.width * F64(setup.paper.bounds().width)
+  distance = F64(pixels) / paper.width * F64(setup.size().bounds().width)
   step = (distance / F64(max(seam.room, 1)) * F64(whole)).to_int_clamped(-whole, whole)
   moved.cuts[index].share = nudged(moved.cuts[index].share, step)
   @draft = if pixels == 0 { none } else { moved }
@@ -45,7 +45,7 @@ pub view Seams() {
   }
 
   for index, seam in @layout.seams(session.album.setup) key index {
-    <Over area={seam.strip} paper={session.album.setup.paper}>
+    <Over area={seam.strip} size={session.album.setup.size()}>
       <Divider
         class="seam seam-{seam.axis.name}"
         label="Divider {index + 1}"

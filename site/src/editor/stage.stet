@@ -43,7 +43,7 @@ pub view Stage() {
       <div
         id="paper"
         class.drop-target={carrying.target is some(:paper)}
-        style.--aspect={F64(@sheet.paper.width_mm) / F64(@sheet.paper.height_mm)}
+        style.--aspect={F64(@sheet.size.width) / F64(@sheet.size.height)}
       >
         <SheetDrawing sheet={@sheet} shows_marks={@shows_marks}/>
         <FlagBadges sheet={@sheet}/>

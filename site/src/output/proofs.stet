@@ -4,6 +4,7 @@ import ../drawing/overlay { FlagBadges, Over }
 import ../drawing/paper { SheetDrawing }
 import ../drawing/picture_name { PictureName }
 import ../rules/crop_list { entries }
+import ../rules/phrases { page_size_in_mm }
 import ../rules/sheet { Sheet }
 import ../session
 import ./summary { Summary }
@@ -24,18 +25,21 @@ pub view Proofs() {
 view Proof(sheet: Sheet) {
   live prints = entries(sheet)
 
-  <figure class="proof paper-{sheet.paper.name}" style.--paper-width={sheet.paper.width_mm}>
+  <figure
+    class="proof paper-{session.album.setup.paper.name}"
+    style.--paper-width={F64(sheet.size.width)}
+  >
     <div class="trim">
       <SheetDrawing sheet={sheet} shows_marks={true}/>
       for print in @prints key print.label {
-        <Over area={print.frame} paper={sheet.paper}><span class="place">{print.label}</span></Over>
+        <Over area={print.frame} size={sheet.size}><span class="place">{print.label}</span></Over>
       }
       <FlagBadges sheet={sheet}/>
     </div>
     <figcaption>
       <h3>
         "Page {sheet.number} of {session.sheets.size} "
-        <small>"{sheet.paper.width_mm} × {sheet.paper.height_mm} mm · {session.album.title}"</small>
+        <small>"{page_size_in_mm(sheet.size)} · {session.album.title}"</small>
       </h3>
       <ul>
         for print in @prints key print.label {

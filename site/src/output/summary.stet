@@ -1,4 +1,5 @@
 // The heading of something that goes to the printer, with what's still to be checked.
+import ../rules/phrases { page_size_in_mm }
 import ../session
 
 pub view Summary(title: Str, children: view(), ...header) {
@@ -14,7 +15,7 @@ pub view Summary(title: Str, children: view(), ...header) {
       <h2>{title}</h2>
       <p class="muted">
         "{session.album.title} · {session.sheets.size.with_noun("page", "pages")} of "
-        "{@setup.paper.width_mm} × {@setup.paper.height_mm} mm · {@setup.dpi} dpi"
+        "{page_size_in_mm(@setup.size())} · {@setup.dpi} dpi"
       </p>
       <p class="tallies">
         if @coarse > 0 {

@@ -1,4 +1,5 @@
 import ./rect { Rect }
+import ./setup { PageSize }
 
 fn small_album() -> Album {
   mark = Rect { x: 100, y: 0, width: 200, height: 50 }
@@ -30,6 +31,13 @@ test "a saved album in which two items share an id is refused, since removing on
   var album = small_album()
   album.pages[0].layout = album.pages[1].layout
   expect read_album(json.encode(album)) is none
+}
+
+test "a saved album whose custom size couldn't have been entered is refused" {
+  setup = Setup { custom_size: PageSize { width: 203.2, height: 120 } }
+  album = Album { ..small_album(), setup }
+  expect read_album(json.encode(album)) == album
+  expect read_album(json.encode(album).replace("203.2", each("119.9", "450.1", "200.05"))) is none
 }
 
 test "a saved album that has been damaged is refused" {

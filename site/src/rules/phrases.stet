@@ -1,6 +1,7 @@
 // How figures and flags are put into words.
 import ./album { Album }
 import ./rect { Rect, in_mm, inch, millimeter }
+import ./setup { PageSize, Setup }
 import ./sheet { Flag, Slot }
 
 pub fn percent(share: F64) -> Text {
@@ -9,6 +10,13 @@ pub fn percent(share: F64) -> Text {
 
 pub fn size_in_mm(area: Rect) -> Text {
   "{in_mm(area.width).to_fixed(1)} × {in_mm(area.height).to_fixed(1)} mm"
+}
+
+// Such as "203.2 × 254 mm".
+pub fn page_size_in_mm(size: PageSize) -> Text { "{F64(size.width)} × {F64(size.height)} mm" }
+
+pub fn paper_name(setup: Setup) -> Text {
+  if setup.custom_size is some(size) { page_size_in_mm(size) } else { setup.paper.label }
 }
 
 // Such as "1, 2 and 5".

@@ -6,7 +6,7 @@ import ./layout { Item }
 import ./lettering { Lettering, Wording }
 import ./placement { Placement, place }
 import ./rect { Rect, inch, millimeter }
-import ./setup { Paper, Setup, is_inside_margins }
+import ./setup { PageSize, Setup, is_inside_margins }
 
 // Moving cuts by hand can squeeze a print below this, where it would vanish unnoticed.
 const least_print_side = 3 * millimeter
@@ -19,7 +19,7 @@ pub type Filling = print(Print) | lettering(Lettering)
 pub data Slot { key id: Int, label: Text, cell: Rect, filling: Filling }
 
 // `id` is the page's.
-pub data Sheet { key id: Int, number: Int, paper: Paper, slots: List<Slot> }
+pub data Sheet { key id: Int, number: Int, size: PageSize, slots: List<Slot> }
 
 // The slot shows the item's own picture, inside its cell, with just the flags that it should have.
 spec fn is_true_to(slot: Slot, item: Item, album: Album) -> Bool {
@@ -50,9 +50,9 @@ spec fn shows(sheet: Sheet, page: Page, album: Album) -> Bool {
     and every index, slot in sheet.slots { is_true_to(slot, page.layout.items[index], album) }
 }
 
-// The sheet is of the chosen paper, and its cells are inside the margins and clear of each other.
+// The sheet is of the chosen size, and its cells are inside the margins and clear of each other.
 spec fn is_tidy(sheet: Sheet, setup: Setup) -> Bool {
-  sheet.paper == setup.paper and every later, slot in sheet.slots {
+  sheet.size == setup.size() and every later, slot in sheet.slots {
     is_inside_margins(slot.cell, setup)
       and every earlier in 0..later { comes_before(sheet.slots[earlier].cell, slot.cell) }
   }
@@ -76,7 +76,7 @@ pub fn sheet(album: Album, page: Page, number: Int) -> Sheet {
     Slot { id: item.id, label: label(number, index), cell, filling: fill(album, item, cell) }
   })
 
-  Sheet { id: page.id, number, paper: album.setup.paper, slots }
+  Sheet { id: page.id, number, size: album.setup.size(), slots }
 }
 
 fn label(number: Int, index: Int) -> Text { "{number}{Char('A' + u8(index))}" }
