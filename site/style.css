@@ -60,3 +60,10 @@ dialog.confirm h2 { margin-bottom: 16px; }
 .paper-a4_portrait { page: a4_portrait; }
 @page a3_landscape { size: 450mm 447mm; margin: 8mm; }
 .paper-a3_landscape { page: a3_landscape; }
+
+/* A narrower custom page gets as wide a sheet as that paper, since its key needs as much room. */
+@page custom {
+  size: calc(max(var(--page-width), 210mm) + 30mm) calc(var(--page-height) + 150mm);
+  margin: 8mm;
+}
+.paper-custom { page: custom; }

@@ -17,6 +17,9 @@ const papers = {
   a3_landscape: [420, 297],
 };
 
+// At 242.4 mm, a key has just found room for a fourth column, so its columns are at their narrowest.
+const customSizes = [[120, 120], [120, 450], [450, 120], [450, 450], [203.2, 254], [242.4, 120.1]];
+
 const nineNames = pattern =>
   [..."123456789"].map(digit => [...pattern.repeat(59)].slice(0, 59).join("") + digit);
 
@@ -125,23 +128,29 @@ function measureProof() {
   };
 }
 
-async function checkProof(names, paper) {
-  console.log(`Printing ${names[0]} on ${paper}`);
+// A custom size has no paper's name.
+async function checkProof(names, pageSize, paper = "") {
+  console.log(`Printing ${names[0]} at ${pageSize.join(" x ")}`);
   await use("#setup");
   await use("dialog select", paper);
+  if (paper === "") {
+    await use("dialog label:nth-child(1) [inputmode=decimal]", `${pageSize[0]}`);
+    await use("dialog label:nth-child(2) [inputmode=decimal]", `${pageSize[1]}`);
+  }
   await use("dialog .primary");
   const pdf = atob((await send("Page.printToPDF", { preferCSSPageSize: true })).data);
   const sheets = [...pdf.matchAll(/\/MediaBox \[0 0 ([\d.]+) /g)];
   assert.equal(sheets.length, 1);
 
   // Chromium would shrink a proof that spilled over the sheet's margins, which are 8 mm each.
+  // The window is taller than any sheet, so that no scroll bar takes from its width.
   const width = Math.floor((sheets[0][1] / 72 * 25.4 - 16) * pixelsPerMm);
-  const device = { width, height: 2000, deviceScaleFactor: 1, mobile: false };
+  const device = { width, height: 2400, deviceScaleFactor: 1, mobile: false };
   await send("Emulation.setDeviceMetricsOverride", device);
   await send("Emulation.setEmulatedMedia", { media: "print" });
   const { size, ...key } = await run(measureProof);
   await send("Emulation.setEmulatedMedia", { media: "" });
-  assert.deepEqual(size.map(side => Number((side / pixelsPerMm).toFixed(1))), papers[paper]);
+  assert.deepEqual(size.map(side => Number((side / pixelsPerMm).toFixed(1))), pageSize);
   assert.deepEqual(key, {
     names: names.map(name => name.replace(/^(.{29}).{2,}(.{30})$/u, "$1…$2")),
     type: ["12px", "11px"],
@@ -153,11 +162,12 @@ async function checkProof(names, paper) {
 try {
   for (const names of albums) {
     await openPageOf(names);
-    for (const paper in papers) await checkProof(names, paper);
+    for (const paper in papers) await checkProof(names, papers[paper], paper);
+    for (const size of customSizes) await checkProof(names, size);
   }
 } finally {
   server.close();
   chromium.kill();
   await once(chromium, "close");
-  fs.rmSync(profile, { recursive: true, maxRetries: 10 });
+  await fs.promises.rm(profile, { recursive: true, maxRetries: 10 });
 }

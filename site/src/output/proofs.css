@@ -50,11 +50,12 @@ li { display: grid; align-content: start; margin: 0; font-size: 12px; line-heigh
 
 @media print {
   .proof {
-    width: calc(var(--paper-width) * 1mm + 12mm);
+    width: calc(max(var(--paper-width), 210) * 1mm + 12mm);
     margin: 0 auto;
     padding: 6mm 6mm 0;
     break-inside: avoid;
   }
 
+  .trim { width: calc(var(--paper-width) * 1mm); margin-inline: auto; }
   .proof + .proof { break-before: page; }
 }

@@ -1,4 +1,5 @@
 // A proof of each page. Printed, each is a sheet of its own, with the page at its true size.
+import browser
 import icons { Icon }
 import ../drawing/overlay { FlagBadges, Over }
 import ../drawing/paper { SheetDrawing }
@@ -10,6 +11,15 @@ import ../session
 import ./summary { Summary }
 
 pub view Proofs() {
+  // A custom sheet's size is worked out in an @page rule, which only sees the root's variables.
+  task size_custom_sheets {
+    restart on session.album.setup.custom_size
+
+    size = session.album.setup.custom_size else return
+    document.document_element.style.set_property("--page-width", "{size.width}mm")
+    document.document_element.style.set_property("--page-height", "{size.height}mm")
+  }
+
   <div class="output">
     <Summary title="Page proofs" class="screen-only">
       <button class="primary" on.click={Window.print()}>
@@ -24,9 +34,10 @@ pub view Proofs() {
 
 view Proof(sheet: Sheet) {
   live prints = entries(sheet)
+  live setup = session.album.setup
 
   <figure
-    class="proof paper-{session.album.setup.paper.name}"
+    class="proof paper-{if @setup.custom_size is none { @setup.paper.name } else { "custom" }}"
     style.--paper-width={F64(sheet.size.width)}
   >
     <div class="trim">
