@@ -5,7 +5,7 @@ import ./rules/changes { changed }
 import ./rules/layout { Item, Layout }
 import ./rules/picture { Picture }
 import ./rules/rect { Rect }
-import ./rules/setup { Paper, Setup }
+import ./rules/setup { PageSize, Paper, Setup }
 
 pub const whatsapp_names: List<Text> =
   List.filled_by(8, index => "WhatsApp Image 2026-07-14 at 18.32.11 ({index + 1}).jpeg")
@@ -38,6 +38,21 @@ pub fn open_tower_album() -> BrowserTab {
   }
 
   open_saved(album)
+}
+
+// A bound book with 162 × 172 mm inside its margins.
+pub const book = Setup {
+  custom_size: PageSize { width: 200, height: 200 },
+  is_bound: true,
+  spine_mm: 10,
+}
+
+// A book whose first page has the pictures, as the planner placed them. The others are empty.
+pub fn book_of(pictures: List<Picture>, page_count: Size = 2) -> Album {
+  var album = changed(Album { ..Album(), setup: book }, :add_pictures(pictures))
+  for id in 1..=pictures.size { album = changed(album, :add_item(:picture(id), :page(0))) }
+  for _ in 1..page_count { album = changed(album, :add_page) }
+  album
 }
 
 // An album whose only page has a picture for each name.

@@ -1,9 +1,9 @@
-// The album's title, its paper and its print resolution.
+// The album's title, its paper, its binding and its print resolution.
 import editing { Draft }
 import unicode
 import widgets/dialog { Dialog }
 import ../rules/album { Album, Settings }
-import ../rules/setup { Dpi, Gap, Margin, PageSize, Paper, Setup }
+import ../rules/setup { Allowance, Dpi, Gap, Margin, PageSize, Paper, Setup }
 import ../session
 import ./escape { escape_guard }
 
@@ -15,6 +15,8 @@ pub view EditSetup(album: Album, on.close) {
   var paper: Paper? = if album.setup.custom_size is none { album.setup.paper } else { none }
   var margin_mm: Margin = album.setup.margin_mm
   var gap_mm: Gap = album.setup.gap_mm
+  var is_bound = album.setup.is_bound
+  var spine_mm: Allowance = album.setup.spine_mm
 
   // Unlike a plain var, a Draft keeps half a number through the click on Keep editing.
   var dpi = Draft<Dpi>.of(@opened_with.setup.dpi)
@@ -32,6 +34,8 @@ pub view EditSetup(album: Album, on.close) {
       dpi: try @dpi.value(),
       margin_mm: @margin_mm,
       gap_mm: @gap_mm,
+      is_bound: @is_bound,
+      spine_mm: @spine_mm,
     }
   }
 
@@ -82,6 +86,14 @@ pub view EditSetup(album: Album, on.close) {
           value={edit @gap_mm}
         />
       </label>
+      <div class="pair">
+        <label><input type="checkbox" checked={edit @is_bound}/>"Bound as a book"</label>
+        <label>
+          "Spine allowance: {@spine_mm} mm"
+          <input type="range" aria-label="Spine allowance" min="0" max="20" value={edit @spine_mm}/>
+        </label>
+        <small class="muted">"In a book, the allowance is added to the margin by the spine."</small>
+      </div>
       <footer>
         <button type="button" on.click={on.close()}>"Cancel"</button>
         <button class="primary" disabled={@chosen is none or @new_title.is_empty()}>"Save"</button>

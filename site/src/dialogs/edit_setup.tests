@@ -73,3 +73,22 @@ test "a custom length is from 120 to 450 mm, in tenths, and anything else is ref
     expect not tab.is_disabled("Save") and tab.count(css("dialog small.danger")) == 0
   }
 }
+
+test "the allowance only counts once the album is bound, which is saved and can be undone" {
+  tab = open_simple_album()
+  put(tab, ["Gran"])
+  tab.click(css("#setup"))
+  expect not tab.is_checked("Bound as a book") and tab.value("Spine allowance") == "6"
+  tab.type("Spine allowance", "20")
+  tab.click("Save")
+  tab.click(css(".offer:nth-child(1)"))
+  expect prints(tab) == ["0 0 4000 4000 at 5 5 200 200"]
+  tab.click(css("#setup"))
+  tab.click("Bound as a book")
+  tab.click("Save")
+  tab.click("Undo")
+  expect prints(tab) == ["0 0 4000 4000 at 5 5 200 200"]
+  tab.click("Redo")
+  tab.reload()
+  expect prints(tab) == ["200 0 3600 4000 at 25 5 180 200"]
+}

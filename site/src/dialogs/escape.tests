@@ -78,6 +78,7 @@ test "Escape asks about each field, just while it's changed" {
     ("Print resolution, in dpi", "24"),
     ("Margin", "25"),
     ("Gap between pictures", "10"),
+    ("Spine allowance", "7"),
   ] {
     check_field(tab, css("#setup"), field, entry)
   }
@@ -91,6 +92,18 @@ test "Escape asks about a custom size, even one that would be refused" {
   for field in ["Page width, in mm", "Page height, in mm"] {
     for entry in ["203.2", "20", ""] { check_field(tab, css("#setup"), field, entry) }
   }
+}
+
+test "Escape asks about the binding, just while it's changed" {
+  tab = open_simple_album()
+  tab.click(css("#setup"))
+  tab.click("Bound as a book")
+  tab.press("escape")
+  tab.click("Keep editing")
+  expect tab.is_checked("Bound as a book")
+  tab.click("Bound as a book")
+  tab.press("escape")
+  expect is_closed(tab)
 }
 
 test "after keeping a caption's or the setup's changes, Cancel discards them without asking" {

@@ -25,7 +25,7 @@ fn move_cut(index: Int, pixels: Int) {
   var moved = session.page.layout
   setup = session.album.setup
   paper = page.rect("#paper") else return
-  seam = moved.seams(setup).get(index) else return
+  seam = moved.seams(setup, session.open_sheet.number).get(index) else return
   distance = F64(pixels) / paper.width * F64(setup.size().bounds().width)
   step = (distance / F64(max(seam.room, 1)) * F64(whole)).to_int_clamped(-whole, whole)
   moved.cuts[index].share = nudged(moved.cuts[index].share, step)
@@ -44,7 +44,7 @@ pub view Seams() {
     @draft = none
   }
 
-  for index, seam in @layout.seams(session.album.setup) key index {
+  for index, seam in @layout.seams(session.album.setup, session.open_sheet.number) key index {
     <Over area={seam.strip} size={session.album.setup.size()}>
       <Divider
         class="seam seam-{seam.axis.name}"

@@ -1,5 +1,7 @@
 import test_tabs { BrowserTab, css }
-import ../helpers { open_simple_album, prints, put }
+import ../helpers { book_of, open_saved, open_simple_album, prints, put }
+import ../rules/changes { changed }
+import ../rules/picture { Picture }
 
 with test_tabs
 
@@ -56,4 +58,13 @@ test "on paper that isn't square, the controls lie over the drawing and move wit
   tab.point_at(css("#paper"), 100.0, 65.0 * scale)
   tab.pointer_up()
   expect prints(tab)[0].ends_with("at 5 5 200 60")
+}
+
+test "in a book, a divider lies along its cut on either side" {
+  pictures = ["A", "B"].map(name => Picture { id: 0, name, width: 3240, height: 1680 })
+  (index, left) = each((0, "24"), (1, "14"))
+  tab = open_saved(changed(book_of(pictures), :move_page(0, index)))
+  tab.click("Open page {index + 1}")
+  (paper, seam) = (tab.bounding_box(css("#paper")), tab.bounding_box(css(".seam")))
+  expect ((seam.x - paper.x) / paper.width * 200.0).to_fixed(0) == left
 }

@@ -25,26 +25,27 @@ pub data Layout {
 
 pub Layout is Json
 
-pub fn Layout.block(self, setup: Setup) -> Rect {
-  claim setup.printable().contains(result)
+pub fn Layout.block(self, setup: Setup, number: Int = 1) -> Rect {
+  claim setup.printable(number).contains(result)
 
-  area = setup.printable()
+  area = setup.printable(number)
   area.centered(area.width * @width / whole, area.height * @height / whole)
 }
 
-pub fn Layout.cells(self, setup: Setup) -> List<Rect> {
+// The page's number says where the spine is. That moves the cells, and doesn't change their sizes.
+pub fn Layout.cells(self, setup: Setup, number: Int = 1) -> List<Rect> {
   claim result.size == @items.size
-  claim every cell in result { setup.printable().contains(cell) }
+  claim every cell in result { setup.printable(number).contains(cell) }
   claim every later in 0..result.size {
     every earlier in 0..later { division.comes_before(result[earlier], result[later]) }
   }
 
   if @items.is_empty() { return [] }
-  division.cells(@cuts, @block(setup), setup.gap())
+  division.cells(@cuts, @block(setup, number), setup.gap())
 }
 
-pub fn Layout.seams(self, setup: Setup) -> List<Seam> {
-  division.seams(@cuts, @block(setup), setup.gap())
+pub fn Layout.seams(self, setup: Setup, number: Int) -> List<Seam> {
+  division.seams(@cuts, @block(setup, number), setup.gap())
 }
 
 test "a block that doesn't fill the page is centered on it" {

@@ -16,6 +16,7 @@ pub Paper is Json
 pub type Dpi = u16 where 72 <= it <= 1200, "Enter a whole number from 72 to 1,200."
 pub type Margin = Int where 5 <= it <= 30
 pub type Gap = Int where 0 <= it <= 10
+pub type Allowance = Int where 0 <= it <= 20
 
 pub type Millimeters = Decimal(1)
 
@@ -31,6 +32,8 @@ pub data Setup {
   dpi: Dpi = 300,
   margin_mm: Margin = 14,
   gap_mm: Gap = 4,
+  is_bound: Bool = false,
+  spine_mm: Allowance = 6,  // This only counts in a bound album.
 }
 
 pub Setup is Json
@@ -51,29 +54,49 @@ pub fn PageSize.bounds(self) -> Rect {
   Rect { x: 0, y: 0, width: @width.units * tenth, height: @height.units * tenth }
 }
 
-// The nanometers of paper that are left of an area, above it, right of it and below it. This shares
-// nothing with the code that lays a page out.
-spec fn borders(area: Rect, size: PageSize) -> [Int] {
+pub table Side | label: Str {
+  left         | "Left"
+  right        | "Right"
+}
+
+// Which side of the book the page with this number is on. A loose page has none.
+pub fn Setup.side(self, number: Int) -> Side? {
+  if not @is_bound { return none }
+  if number % 2 == 0 { :left } else { :right }
+}
+
+// The nanometers of paper that are left of an area, above it, right of it and below it, not
+// counting what the spine swallows. This shares nothing with the code that lays a page out.
+spec fn borders(area: Rect, setup: Setup, number: Int) -> [Int] {
+  spine = if setup.is_bound { setup.spine_mm * 1_000_000 } else { 0 }
+  is_odd = number % 2 != 0
   [
-    area.x,
+    area.x - (if is_odd { spine } else { 0 }),
     area.y,
-    size.width.units * 100_000 - (area.x + area.width),
-    size.height.units * 100_000 - (area.y + area.height),
+    setup.size().width.units * 100_000 - (area.x + area.width) - (if is_odd { 0 } else { spine }),
+    setup.size().height.units * 100_000 - (area.y + area.height),
   ]
 }
 
-pub spec fn is_inside_margins(area: Rect, setup: Setup) -> Bool {
-  every border in borders(area, setup.size()) { border >= setup.margin_mm * 1_000_000 }
+pub spec fn is_inside_margins(area: Rect, setup: Setup, number: Int) -> Bool {
+  every border in borders(area, setup, number) { border >= setup.margin_mm * 1_000_000 }
 }
 
-// The part of the paper that's inside the margins.
-pub fn Setup.printable(self) -> Rect {
+// The part of a page that's inside the margins. It's the same size on every page, so the planner
+// leaves the number out.
+pub fn Setup.printable(self, number: Int = 1) -> Rect {
   claim @size().bounds().contains(result)
-  claim every border in borders(result, @size()) { border == @margin_mm * 1_000_000 }
+  claim every border in borders(result, self, number) { border == @margin_mm * 1_000_000 }
 
   paper = @size().bounds()
   margin = @margin_mm * millimeter
-  Rect { x: margin, y: margin, width: paper.width - 2 * margin, height: paper.height - 2 * margin }
+  spine = if @is_bound { @spine_mm * millimeter } else { 0 }
+  Rect {
+    x: if @side(number) == some(:right) { margin + spine } else { margin },
+    y: margin,
+    width: paper.width - 2 * margin - spine,
+    height: paper.height - 2 * margin,
+  }
 }
 
 pub fn Setup.gap(self) -> Length { @gap_mm * millimeter }

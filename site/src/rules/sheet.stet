@@ -6,7 +6,7 @@ import ./layout { Item }
 import ./lettering { Lettering, Wording }
 import ./placement { Placement, place }
 import ./rect { Rect, inch, millimeter }
-import ./setup { PageSize, Setup, is_inside_margins }
+import ./setup { PageSize, Setup, Side, is_inside_margins }
 
 // Moving cuts by hand can squeeze a print below this, where it would vanish unnoticed.
 const least_print_side = 3 * millimeter
@@ -19,7 +19,7 @@ pub type Filling = print(Print) | lettering(Lettering)
 pub data Slot { key id: Int, label: Text, cell: Rect, filling: Filling }
 
 // `id` is the page's.
-pub data Sheet { key id: Int, number: Int, size: PageSize, slots: List<Slot> }
+pub data Sheet { key id: Int, number: Int, size: PageSize, side: Side?, slots: List<Slot> }
 
 // The slot shows the item's own picture, inside its cell, with just the flags that it should have.
 spec fn is_true_to(slot: Slot, item: Item, album: Album) -> Bool {
@@ -53,7 +53,7 @@ spec fn shows(sheet: Sheet, page: Page, album: Album) -> Bool {
 // The sheet is of the chosen size, and its cells are inside the margins and clear of each other.
 spec fn is_tidy(sheet: Sheet, setup: Setup) -> Bool {
   sheet.size == setup.size() and every later, slot in sheet.slots {
-    is_inside_margins(slot.cell, setup)
+    is_inside_margins(slot.cell, setup, sheet.number)
       and every earlier in 0..later { comes_before(sheet.slots[earlier].cell, slot.cell) }
   }
 }
@@ -70,13 +70,13 @@ pub fn sheet(album: Album, page: Page, number: Int) -> Sheet {
   claim is_tidy(result, album.setup)
   claim is_labeled(result, number)
 
-  cells = page.layout.cells(album.setup)
+  cells = page.layout.cells(album.setup, number)
   slots = List.filled_by(cells.size, index => {
     (item, cell) = (page.layout.items[index], cells[index])
     Slot { id: item.id, label: label(number, index), cell, filling: fill(album, item, cell) }
   })
 
-  Sheet { id: page.id, number, size: album.setup.size(), slots }
+  Sheet { id: page.id, number, size: album.setup.size(), side: album.setup.side(number), slots }
 }
 
 fn label(number: Int, index: Int) -> Text { "{number}{Char('A' + u8(index))}" }
