@@ -85,6 +85,16 @@ pub fn prints(tab: BrowserTab, within: Str = "#paper") -> List<Text> {
   })
 }
 
+// Where each match is, from the first one's top left corner, in its widths and heights.
+pub fn grid_places(tab: BrowserTab, selector: Str) -> List<Text> {
+  boxes = tab.bounding_boxes(css(selector))
+  first = boxes[0]
+  boxes.map(box => {
+    (column, row) = ((box.x - first.x) / first.width, (box.y - first.y) / first.height)
+    "{column.round()},{row.round()}"
+  })
+}
+
 // Whether each match of `outer` has all of its one `inner` in its box. An inline element's box goes
 // round all of its text, even what's cut off.
 pub fn has_room_for(tab: BrowserTab, outer: Str, inner: Str) -> Bool {

@@ -1,5 +1,6 @@
 import test_tabs { css }
-import ../helpers { open_simple_album, prints, put }
+import ../helpers { book_of, grid_places, open_saved, open_simple_album, prints, put }
+import ../rules/picture { Picture }
 
 with test_tabs
 
@@ -46,4 +47,36 @@ test "pages are put in order by dragging" {
   put(tab, ["Gran"])
   tab.drag("Open page 2", "Open page 1")
   expect tab.texts(css(".uses")) == ["p. 2", "unused", "p. 1"]
+}
+
+test "a book's open page is beside the one that faces it, which a click opens" {
+  tab = open_saved(
+    book_of([Picture { id: 0, name: "Scan", width: 162, height: 172 }], page_count: 4)
+  )
+  expect tab.count(css(".facing")) == 0
+  tab.click("Open page 2")
+  put(tab, ["Scan"])
+  expect grid_places(tab, "#paper, .facing") == ["0,0", "1,0"]
+  tab.click("Open facing page 3")
+  expect tab.is_visible("Page 3 of 4") and grid_places(tab, "#paper, .facing") == ["0,0", "-1,0"]
+  expect prints(tab).is_empty() and prints(tab, within: ".facing").size == 1
+  expect tab.texts(css(".facing .flag")).has("Repeat")
+  tab.click("Open facing page 2")
+  expect tab.is_visible("Page 2 of 4")
+  tab.click("Open page 4")
+  expect tab.count(css(".facing")) == 0
+}
+
+test "a book's strip has 1 alone, then 2 and 3, then 4, and loose pages have no pairs" {
+  tab = open_saved(book_of([], page_count: 4))
+  for (gaps, facing) in [("24 2 24", 1), ("14 14 14", 0)] {
+    pages = tab.bounding_boxes(css(".miniature"))
+    between = [1, 2, 3].map(at => pages[at].x - pages[at - 1].x - pages[0].width)
+    expect between.map(gap => gap.to_fixed(0)).join(" ") == gaps
+    tab.click("Open page 2")
+    expect tab.count(css(".facing")) == facing
+    tab.click(css("#setup"))
+    tab.click("Bound as a book")
+    tab.click("Save")
+  }
 }

@@ -19,12 +19,29 @@ h2 { margin-right: auto; }
   text-align: center;
 }
 
-#paper {
+.spread {
+  --pages: 1;
+  display: grid;
+  grid-template-columns: repeat(var(--pages), minmax(0, 1fr));
+  width: min(100cqw, 100cqh * var(--aspect) * var(--pages));
+  isolation: isolate;
+}
+
+.bound { --pages: 2; }
+
+#paper, .facing {
   position: relative;
-  width: min(100cqw, 100cqh * var(--aspect));
+  grid-row: 1;
   box-shadow: var(--paper-shadow);
   user-select: none;
 }
+
+#paper { z-index: 1; }
+.open-on-right #paper { grid-column: 2; }
+
+/* The facing page is veiled, so that it's plain which of the two is open. */
+.facing button { position: absolute; inset: 0; border-radius: 0; background: #e9e3d855; }
+.facing button:is(:hover, :focus-visible) { background: none; }
 
 .invitation {
   position: absolute;
@@ -44,5 +61,5 @@ h2 { margin-right: auto; }
 
 @media (max-width: 999px) {
   .desk { margin: 12px 14px 18px; container-type: inline-size; }
-  #paper { width: min(100cqw, 65svh * var(--aspect)); }
+  .spread { width: min(100cqw, 65svh * var(--aspect) * var(--pages)); }
 }

@@ -1,8 +1,9 @@
-// The page that's open.
+// The page that's open, and in a book the one that faces it.
 import icons { Icon }
 import ../dialogs/dialogs
 import ../drawing/overlay { FlagBadges }
 import ../drawing/paper { SheetDrawing }
+import ../rules/sheet { Sheet }
 import ../session
 import ./carrying
 import ./hotspots { Hotspots }
@@ -12,6 +13,7 @@ import ./seams
 pub view Stage() {
   var shows_marks = true
   live sheet = seams.shown_sheet
+  live facing = session.sheets.first_where(other => other.number == @sheet.facing_number())
 
   <section class="stage" aria-label="The open page">
     <header>
@@ -41,23 +43,40 @@ pub view Stage() {
     </header>
     <div class="desk">
       <div
-        id="paper"
-        class.drop-target={carrying.target is some(:paper)}
+        class="spread"
+        class.bound={@sheet.side is not none}
+        class.open-on-right={@sheet.side == some(:right)}
         style.--aspect={F64(@sheet.size.width) / F64(@sheet.size.height)}
       >
-        <SheetDrawing sheet={@sheet} shows_marks={@shows_marks}/>
-        <FlagBadges sheet={@sheet}/>
-        <Hotspots sheet={@sheet}/>
-        <seams.Seams/>
-        if @sheet.slots.is_empty() {
-          <p class="invitation">
-            <Icon name={icons.images}/>"Drag pictures here, or press + on one."
-          </p>
-        }
+        <div id="paper" class.drop-target={carrying.target is some(:paper)}>
+          <SheetDrawing sheet={@sheet} shows_marks={@shows_marks}/>
+          <FlagBadges sheet={@sheet}/>
+          <Hotspots sheet={@sheet}/>
+          <seams.Seams/>
+          if @sheet.slots.is_empty() {
+            <p class="invitation">
+              <Icon name={icons.images}/>"Drag pictures here, or press + on one."
+            </p>
+          }
+        </div>
+        if @facing is some(facing) { <FacingPage sheet={facing} shows_marks={@shows_marks}/> }
       </div>
     </div>
     <p class="hint">
       "Drag pictures onto the page. Drag one onto another to swap them, or drag a gap to resize."
     </p>
   </section>
+}
+
+view FacingPage(sheet: Sheet, shows_marks: Bool) {
+  <div class="facing">
+    <SheetDrawing sheet={sheet} shows_marks={shows_marks}/>
+    <FlagBadges sheet={sheet}/>
+    <button
+      class="plain"
+      aria-label="Open facing page {sheet.number}"
+      data-tip="Open page {sheet.number}"
+      on.click={session.open_page(sheet.id)}
+    ></button>
+  </div>
 }

@@ -19,6 +19,10 @@
   box-shadow: none;
 }
 
+/* In a book, each even page lies against the next. */
+.bound :global(ul) { gap: 24px; }
+.bound :global(li:nth-child(even):not(:last-child)) { margin-right: -22px; }
+
 .strip :global(li > button:not(.miniature)) {
   position: absolute;
   z-index: 1;
@@ -40,6 +44,7 @@
 
 .flag-count {
   position: absolute;
+  z-index: 1;
   top: -8px;
   right: -8px;
   min-width: 19px;

@@ -14,7 +14,7 @@ pub view Strip() {
     Window.scroll_into_view("miniature-{session.page.id}")
   }
 
-  <nav class="strip" aria-label="Pages">
+  <nav class="strip" class.bound={session.album.setup.is_bound} aria-label="Pages">
     <Sortable
       class="pages"
       items={session.sheets}

@@ -26,11 +26,12 @@
 h3 { overflow: hidden; text-overflow: ellipsis; white-space: nowrap; }
 h3 { margin: 6mm 0 2mm; font: 17px/1.3 var(--font-heading); }
 h3 small { margin-left: 8px; }
+.side { color: inherit; font-weight: 600; white-space: nowrap; }
 small { color: #6f675d; font: 11px/1.3 var(--font-sans); }
 
 ul {
   display: grid;
-  grid-template-columns: repeat(auto-fill, minmax(220px, 1fr));
+  grid-template-columns: repeat(auto-fill, minmax(min(100%, 220px), 1fr));
   gap: 5px 12px;
   margin: 0;
   padding: 0;
@@ -46,6 +47,12 @@ li { display: grid; align-content: start; margin: 0; font-size: 12px; line-heigh
   }
 
   .proof { padding: 28px 28px 20px; box-shadow: var(--paper-shadow); }
+
+  /* A book is shown in facing pairs, and its first page is alone on the right. */
+  .bound { grid-template-columns: repeat(2, minmax(0, 1fr)); column-gap: 2px; }
+  .bound .proof { padding-inline: clamp(16px, 2.5vw, 28px); }
+  .bound .proof:first-child { grid-column: 2; }
+  .bound h3 { white-space: normal; }
 }
 
 @media print {

@@ -26,7 +26,7 @@ pub view Proofs() {
         <Icon name={icons.printer}/>"Print or save as PDF"
       </button>
     </Summary>
-    <div class="proofs">
+    <div class="proofs" class.bound={session.album.setup.is_bound}>
       for sheet in session.sheets { <Proof sheet={sheet}/> }
     </div>
   </div>
@@ -50,6 +50,7 @@ view Proof(sheet: Sheet) {
     <figcaption>
       <h3>
         "Page {sheet.number} of {session.sheets.size} "
+        if sheet.side is some(side) { <small class="side">"{side.label}-hand page"</small> " " }
         <small>"{page_size_in_mm(sheet.size)} · {session.album.title}"</small>
       </h3>
       <ul>

@@ -1,7 +1,7 @@
 import test_tabs { css, open_tab, role }
 import ../helpers {
-  has_room_for, open_page_of, open_simple_album, open_tower_album, prints, put, whatsapp_names,
-  wide_names,
+  book_of, grid_places, has_room_for, open_page_of, open_saved, open_simple_album, open_tower_album,
+  prints, put, whatsapp_names, wide_names,
 }
 
 with test_tabs
@@ -15,6 +15,7 @@ test "each proof shows its own page, with its labels, crops and flags" {
   tab.click(role(:tab, "Proofs"))
   expect prints(tab, within: ".proof:nth-child(2)") == ["2000 0 2000 2000 at 5 5 200 200"]
   expect tab.attribute(css(".proof:nth-child(2) .mark"), "x") == "3000"
+  expect tab.count(css(".side")) == 0
   expect tab.texts(css(".place")) == ["1A", "1B", "2A"]
   expect tab.texts(css(".proof .flag")) == ["Repeat", "254 dpi", "254 dpi", "Repeat"]
   expect tab.texts(css(".proof li span")) == ["1A Bay", "1B Scan", "2A Bay"]
@@ -74,4 +75,16 @@ test "a name of 100 letters is shortened in the key, but not in the crop list or
   expect tab.texts(css("td.name")) == [name] and not tab.overflows_horizontally(css("td.name"))
   tab.click("Download CSV")
   expect tab.downloads()[0].text().lines()[1].starts_with("1,1A,{name},")
+}
+
+test "a book's proofs are in facing pairs, and each says which side it's on" {
+  tab = open_saved(book_of([], page_count: 4))
+  tab.click(role(:tab, "Proofs"))
+  expect tab.texts(css(".side"))
+    == ["Right-hand page", "Left-hand page", "Right-hand page", "Left-hand page"]
+  for width in [1280, 360] {
+    tab.resize(width, 800)
+    expect grid_places(tab, ".proof") == ["0,0", "-1,1", "0,1", "-1,2"]
+    expect not tab.overflows_horizontally(css("html, .proof h3"))
+  }
 }

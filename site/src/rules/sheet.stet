@@ -129,6 +129,14 @@ pub fn Slot.name(self) -> Text {
   }
 }
 
+// The number of the page across the spine, which the book may not have.
+pub fn Sheet.facing_number(self) -> Int? {
+  match try @side {
+    :left => @number + 1
+    :right => @number - 1
+  }
+}
+
 pub fn Sheet.flag_count(self) -> Int { @slots.sum(slot => slot.flags().size) }
 
 // The part of the paper that the slot's picture or caption takes up.
