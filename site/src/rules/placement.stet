@@ -2,7 +2,7 @@
 import ./picture { Picture, Pixels }
 import ./rect { Length, Rect, inch }
 
-// Only `place` can make one of these, so every placement that's drawn or listed keeps the claims.
+// Only this file can make one of these, so every placement that's drawn or listed keeps the claims.
 pub type Placement {
   pub readonly picture: Picture,
   pub readonly crop: Rect,     // The pixels that are printed.
@@ -91,6 +91,134 @@ fn span_around(kept_start: Int, kept_length: Int, wanted: Int, total: Pixels) ->
   length = max(wanted, kept_length)
   start = kept_start - (length - kept_length) / 2
   (start.clamp(0, total - length), length)
+}
+
+// Why a picture can't fill its page.
+pub type Hindrance = mark_leaves_blank | mark_is_unsafe
+
+// Crops the picture as `place` does, and slides the crop just far enough to bring the marked area
+// into `safe`.
+pub fn place_safely(picture: Picture, cell: Rect, safe: Rect) -> Placement fails Hindrance {
+  spec usual = place(picture, cell)
+  claim succeeds == can_place_safely(picture, cell, safe)
+  claim if succeeds { is_slid_into(result, usual, safe) }
+
+  placed = place(picture, cell)
+  mark = picture.mark else return placed
+  (across, down) = tracks(placed, mark, safe)
+  (some(x), some(y)) = (across.nearest(placed.crop.x), down.nearest(placed.crop.y))
+    else fail hindrance(mark, picture, cell)
+  prove is_safe_from(x, y, usual, safe)
+  Placement { ..placed, crop: Rect { ..placed.crop, x, y } }
+}
+
+// One direction in which a crop might slide. The safe area's ends are in nanometers from the
+// print's edge, and the rest are in pixels.
+data Track {
+  picture_length: Int,
+  crop_length: Int,
+  mark_start: Int,
+  mark_end: Int,
+  safe_start: Int,
+  safe_end: Int,
+  pitch: Length,
+}
+
+fn tracks(placed: Placement, mark: Rect, safe: Rect) -> (Track, Track) {
+  Placement { picture, crop, frame, pitch } = placed
+  across = Track {
+    picture_length: picture.width,
+    crop_length: crop.width,
+    mark_start: mark.x,
+    mark_end: mark.right(),
+    safe_start: safe.x - frame.x,
+    safe_end: safe.right() - frame.x,
+    pitch,
+  }
+
+  down = Track {
+    picture_length: picture.height,
+    crop_length: crop.height,
+    mark_start: mark.y,
+    mark_end: mark.bottom(),
+    safe_start: safe.y - frame.y,
+    safe_end: safe.bottom() - frame.y,
+    pitch,
+  }
+
+  (across, down)
+}
+
+spec fn allows(track: Track, start: Int) -> Bool {
+  0 <= start <= track.mark_start
+    and track.mark_end <= start + track.crop_length <= track.picture_length
+    and track.safe_start <= (track.mark_start - start) * track.pitch
+    and (track.mark_end - start) * track.pitch <= track.safe_end
+}
+
+// The start for the crop that's nearest to the usual one, among those that bring the mark in.
+fn Track.nearest(self, usual: Int) -> Int? {
+  require @pitch > 0
+  claim if result is some(found) { allows(self, found) }
+  claim every start: Int {
+    if allows(self, start) {
+      result is some(found) and (found - usual).abs() <= (start - usual).abs()
+    }
+  }
+
+  // These are the ends of the crop's pixels that land wholly in the safe area.
+  first = max(@safe_start.ceil_div(@pitch), 0)
+  last = min(@safe_end.floor_div(@pitch), @crop_length)
+  least = max(@mark_end - last, 0)
+  most = min(@mark_start - first, @picture_length - @crop_length)
+  if least > most { return none }
+  usual.clamp(least, most)
+}
+
+// A mark that leaves some of the cell blank reaches right across it, so no slide brings that in
+// either. The two are only told apart to say why.
+fn hindrance(mark: Rect, picture: Picture, cell: Rect) -> Hindrance {
+  is_too_wide = (mark.width - 1) * cell.height >= cell.width * picture.height
+  is_too_tall = (mark.height - 1) * cell.width >= cell.height * picture.width
+  if is_too_wide or is_too_tall { :mark_leaves_blank } else { :mark_is_unsafe }
+}
+
+// A crop of the same size that started at this pixel would be inside the picture and keep the
+// marked area, and would print it inside `safe`.
+pub spec fn is_safe_from(x: Int, y: Int, placed: Placement, safe: Rect) -> Bool {
+  Placement { picture, crop, frame, pitch } = placed
+  mark = picture.mark else return true
+  0 <= x <= mark.x
+    and mark.x + mark.width <= x + crop.width <= picture.width
+    and 0 <= y <= mark.y
+    and mark.y + mark.height <= y + crop.height <= picture.height
+    and safe.x <= frame.x + (mark.x - x) * pitch
+    and safe.y <= frame.y + (mark.y - y) * pitch
+    and frame.x + (mark.x + mark.width - x) * pitch <= safe.x + safe.width
+    and frame.y + (mark.y + mark.height - y) * pitch <= safe.y + safe.height
+}
+
+pub spec fn can_place_safely(picture: Picture, cell: Rect, safe: Rect) -> Bool {
+  picture.mark is none or any x: Int {
+    any y: Int { is_safe_from(x, y, place(picture, cell), safe) }
+  }
+}
+
+// Only the crop's start differs from the usual one, and no safe start is nearer on either axis.
+pub spec fn is_slid_into(slid: Placement, usual: Placement, safe: Rect) -> Bool {
+  (start, now) = (usual.crop, slid.crop)
+  slid.picture == usual.picture
+    and slid.frame == usual.frame
+    and (now.width, now.height) == (start.width, start.height)
+    and is_safe_from(now.x, now.y, usual, safe)
+    and every x: Int {
+      every y: Int {
+        if is_safe_from(x, y, usual, safe) {
+          (now.x - start.x).abs() <= (x - start.x).abs()
+            and (now.y - start.y).abs() <= (y - start.y).abs()
+        }
+      }
+    }
 }
 
 // Pixels to the inch. It's rounded down, so that a coarse print never shows a passing figure.

@@ -52,3 +52,36 @@ test "any picture can be placed in any cell" (
   // It reaches two opposite sides of the cell, to within a tenth of a millimeter.
   expect min(cell.width - frame.width, cell.height - frame.height) < millimeter / 10
 }
+
+// At 20 pixels to the millimeter, this is 100 pixels in from the top, right and bottom of the
+// square, and 300 from its left.
+const safe = Rect { x: 15_000_000, y: 5_000_000, width: 80_000_000, height: 90_000_000 }
+
+fn slid_crop(x: Int, y: Int, width: Length, height: Length) -> Rect {
+  place_safely(landscape(mark: Rect { x, y, width, height }), square, safe).crop
+}
+
+test "a crop slides by the fewest pixels that bring the mark in, which may touch the line" {
+  expect slid_crop(1000, 100, 1000, 1800).x == 500
+  expect slid_crop(700, 100, 1500, 1800).x == 400
+  expect slid_crop(700, 100, 1600, 1800).x == 400
+  expect slid_crop(300, 100, 10, 10).x == 0
+  expect slid_crop(2890, 100, 10, 10).x == 1000
+}
+
+test "a mark that no slide brings in is refused, and so is one that leaves the cell blank" {
+  expect slid_crop(700, 100, 1601, 10) fails Hindrance.mark_is_unsafe
+  expect slid_crop(299, 100, 10, 10) fails Hindrance.mark_is_unsafe
+  expect slid_crop(2891, 100, 10, 10) fails Hindrance.mark_is_unsafe
+  expect slid_crop(1000, 99, 10, 10) fails Hindrance.mark_is_unsafe
+  expect slid_crop(1000, 100, 10, 1801) fails Hindrance.mark_is_unsafe
+  expect slid_crop(500, 100, 2000, 10) fails Hindrance.mark_is_unsafe
+  expect slid_crop(500, 100, 2001, 10) fails Hindrance.mark_leaves_blank
+}
+
+test "a tall picture's crop slides up or down" {
+  mark = Rect { x: 500, y: 700, width: 10, height: 1600 }
+  tall = Picture { id: 1, name: "Tower", width: 2000, height: 3000, mark }
+  low = Rect { ..safe, y: 15_000_000, height: 80_000_000 }
+  expect place_safely(tall, square, low).crop == Rect { x: 0, y: 400, width: 2000, height: 2000 }
+}
