@@ -55,6 +55,17 @@ pub fn book_of(pictures: List<Picture>, page_count: Size = 2) -> Album {
   album
 }
 
+// Filling a page of the book, it has 20 pixels to the millimeter.
+pub fn lake(mark: Rect? = none) -> Picture {
+  Picture { id: 1, name: "Lake", width: 6000, height: 4120, mark }
+}
+
+// A book whose first page, with the id 0, is set to be filled by the picture. Its second is empty.
+pub fn book_filled_by(picture: Picture) -> Album {
+  album = book_of([picture])
+  changed(album, :fill_page(album.pages[0].layout.items[0].id, true))
+}
+
 // An album whose only page has a picture for each name.
 pub fn open_page_of(names: [Text]) -> BrowserTab {
   pictures = names.map(name => Picture { id: 0, name, width: 4032, height: 3024 })

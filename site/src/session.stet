@@ -103,6 +103,7 @@ pub fn explain(refusal: Refusal) -> Text {
   match refusal {
     :page_is_full => "That page is full. A page holds up to {max_items} pictures and captions."
     :name_is_taken(name) => "There's already a picture called “{name}”."
+    :is_not_alone => "Only a picture that's alone on its page can fill it."
     :is_gone => "The album has changed meanwhile, so that wasn't done."
     :is_stale =>
       "That has been changed in another tab, so this wasn't done. Cancel, and open it again."

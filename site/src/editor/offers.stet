@@ -33,7 +33,11 @@ pub view Offers() {
 }
 
 view Offer(layout: Layout, number: Int) {
-  live preview = sheet(session.album, Page { ..session.page, layout }, session.page_index + 1)
+  live preview = sheet(
+    session.album,
+    Page { ..session.page, layout, should_fill: false },
+    session.page_index + 1,
+  )
   live coarse = @preview.slots.count(slot => slot.flags().has(:coarse))
 
   <button

@@ -9,7 +9,14 @@ import ./planner { Brief }
 import ./setup { Setup }
 
 // The planner leaves a page that's arranged by hand alone, until an item joins it or leaves it.
-pub data Page { key id: Int, layout: Layout = Layout {}, is_by_hand: Bool = false }
+// `should_fill` is the choice of Fill the page. It stands even while the picture can't, and the
+// layout is kept for when it's set back.
+pub data Page {
+  key id: Int,
+  layout: Layout = Layout {},
+  is_by_hand: Bool = false,
+  should_fill: Bool = false,
+} where not should_fill or layout.is_one_picture()
 
 // Pictures, pages and items all take their ids from `next_id`.
 pub data Album {

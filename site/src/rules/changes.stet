@@ -23,13 +23,14 @@ pub type Change =
   | remove_item(id: Int)
   | arrange(page_id: Int, layout: Layout)
   | replan(page_id: Int)
+  | fill_page(item_id: Int, should_fill: Bool)
   | add_page
   | move_page(id: Int, to_index: Size)
   | remove_page(id: Int)
   | place_the_rest
   | set_up(was: Settings, now: Settings)
 
-pub type Refusal = page_is_full | name_is_taken(Text) | is_gone | is_stale
+pub type Refusal = page_is_full | name_is_taken(Text) | is_not_alone | is_gone | is_stale
 
 // Returns the album as it is after a change, with any page that the change affects planned again.
 pub fn changed(before: Album, change: Change) -> Album fails Refusal {
@@ -72,6 +73,7 @@ pub fn changed(before: Album, change: Change) -> Album fails Refusal {
     :remove_item(id) => remove_items(edit album, item => item.id == id)
     :arrange(page_id, layout) => arrange(edit album, find_page(album, page_id), layout)
     :replan(page_id) => plan_again(edit album, find_page(album, page_id))
+    :fill_page(item_id, should_fill) => fill_page(edit album, item_id, should_fill)
     :add_page => _ = add_page(edit album)
     :move_page(id, to_index) => move_page(edit album, id, to_index)
     :remove_page(id) => remove_page(edit album, id)
@@ -141,6 +143,9 @@ fn plan(edit album: Album, index: Int, items: [Item]) {
   claim identical(album.pages, (old album).pages.with_item_at(index, album.pages[index]))
 
   offers = planner.offers(album.brief(items))
+
+  // A page that's planned again with the items that it had is still to be filled.
+  if items != album.pages[index].layout.items { album.pages[index].should_fill = false }
   album.pages[index].layout = offers.first() else Layout {}
   album.pages[index].is_by_hand = false
 }
@@ -279,8 +284,15 @@ fn arrange(edit album: Album, index: Int, layout: Layout) {
     fail Refusal.is_gone
   }
 
+  page.should_fill = false
   page.layout = layout
   page.is_by_hand = true
+}
+
+fn fill_page(edit album: Album, item_id: Int, should_fill: Bool) {
+  (index, _) = find_item(album, item_id)
+  if not album.pages[index].layout.is_one_picture() { fail Refusal.is_not_alone }
+  album.pages[index].should_fill = should_fill
 }
 
 // Returns the new page's index.

@@ -12,11 +12,16 @@ import ./sheet { sheets }
 // This stands for any id that a change gives out.
 const new_id = -1
 
-data ModelPage { id: Int, items: List<Item> = [] }
+data ModelPage { id: Int, items: List<Item> = [], should_fill: Bool = false }
 data Model { title: Text, setup: Setup, pictures: List<Picture>, pages: List<ModelPage> }
 
 fn model_of(album: Album, first_new_id: Int) -> Model {
-  pages = album.pages.map(page => ModelPage { id: page.id, items: page.layout.items })
+  pages = album.pages.map(page => ModelPage {
+    id: page.id,
+    items: page.layout.items,
+    should_fill: page.should_fill,
+  })
+
   var model = Model { title: album.title, setup: album.setup, pictures: album.pictures, pages }
   for edit picture in model.pictures {
     if picture.id >= first_new_id { picture.id = new_id }
@@ -34,7 +39,18 @@ fn model_of(album: Album, first_new_id: Int) -> Model {
   model
 }
 
+// The choice to fill a page ends when an item joins it or leaves it.
 fn Model.apply(edit self, change: Change) {
+  before = copy @pages
+  @carry_out(change)
+  for edit page in @pages {
+    if not before.any(was => was.id == page.id and was.items == page.items) {
+      page.should_fill = false
+    }
+  }
+}
+
+fn Model.carry_out(edit self, change: Change) {
   match change {
     :add_pictures(pictures) => for picture in pictures {
       refuse_namesake(picture, @pictures)
@@ -70,6 +86,13 @@ fn Model.apply(edit self, change: Change) {
     :arrange(id, layout) => {
       items = layout.items.sorted_by(item => item.id)
       if items != @pages[@page_index(id)].items { fail Refusal.is_gone }
+      @pages[@page_index(id)].should_fill = false
+    }
+    :fill_page(id, should_fill) => {
+      (page, index) = @find(id)
+      items = @pages[page].items
+      if items.size > 1 or items[index].content is :caption(_) { fail Refusal.is_not_alone }
+      @pages[page].should_fill = should_fill
     }
     :replan(id) => _ = @page_index(id)
     :add_page => @pages.push(ModelPage { id: new_id })
@@ -137,6 +160,7 @@ type Move =
   | take_off
   | pick
   | replan
+  | fill_page
   | add_page
   | reorder
   | tear_out
@@ -187,18 +211,26 @@ fn change_for(seen: Album, move: Move, first: u8, second: u8) -> Change? {
     :take_off => :remove_item(try item_id)
     :pick => :arrange(page.id, try one_of(planner.offers(seen.brief(page.layout.items)), first))
     :replan => :replan(page.id)
+    :fill_page => :fill_page(try item_id, second % 3 != 0)
     :add_page => :add_page
     :reorder => :move_page(page.id, first % 5)
     :tear_out => :remove_page(page.id)
     :fill => :place_the_rest
     :set_up => {
-      setup = Setup { paper: try one_of(Paper.all, first) }
+      setup = Setup {
+        paper: try one_of(Paper.all, first),
+        is_bound: second % 3 != 0,
+        spine_mm: second % 21,
+        bleed_mm: first % 7,
+      }
+
       :set_up(seen.settings(), Settings { title: "Album {second}", setup })
     }
   }
 }
 
-// It has a page that's arranged by hand, a caption, a repeat, an unused picture and an empty page.
+// It has a page that's arranged by hand, a caption, a repeat that fills its page, an unused
+// picture and an empty page.
 fn opening_album() -> Album {
   var album = Album()
   steps: List<Change> = [
@@ -207,6 +239,7 @@ fn opening_album() -> Album {
     :add_item(:caption(Caption { text: "Summer" }), :page(0)),
     :swap_items(3, 4),
     :add_item(:picture(1), :new_page),
+    :fill_page(6, true),
     :add_pictures([photo(200)]),
     :add_page,
   ]
@@ -240,6 +273,7 @@ fn checked_filling(before: Album) -> Album {
   added = after.pages.flat_map(page => page.layout.items).filter(item => item.id >= before.next_id)
   expect added.sorted_by(item => item.id).map(item => item.content) == unused
   expect Album { ..after, pages: before.pages, next_id: before.next_id } == before
+  expect after.pages.count(page => page.should_fill) == before.pages.count(page => page.should_fill)
   for index, page in before.pages {
     expect page.layout.items.is_empty() or after.pages[index] == page
   }

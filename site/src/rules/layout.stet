@@ -25,6 +25,8 @@ pub data Layout {
 
 pub Layout is Json
 
+pub fn Layout.is_one_picture(self) -> Bool { @items.size == 1 and @items[0].content is :picture(_) }
+
 pub fn Layout.block(self, setup: Setup, number: Int = 1) -> Rect {
   claim setup.printable(number).contains(result)
 

@@ -1,5 +1,6 @@
 // How figures and flags are put into words.
 import ./album { Album }
+import ./placement { Hindrance }
 import ./rect { Rect, in_mm, inch, millimeter }
 import ./setup { PageSize, Setup }
 import ./sheet { Flag, Slot }
@@ -29,10 +30,20 @@ fn series(numbers: [Int]) -> Text {
 pub fn explain_flag(flag: Flag, slot: Slot, album: Album) -> Text {
   :print(print) = slot.filling else return "This caption doesn't fit its space."
   if flag == :cramped { return "This picture has no room. Pick another arrangement." }
+  if flag == :cannot_fill and print.hindrance is some(hindrance) {
+    return "{flag.label} the page: {explain_hindrance(hindrance, album.setup.is_bound)}"
+  }
+
   placed = print.placement
   if flag == :repeated { return explain_repeat(album.pages_with(placed.picture.id)) }
   widest = placed.crop.width * inch / album.setup.dpi / millimeter
   "Prints at {placed.dpi()} dpi, below your {album.setup.dpi}. It's sharp up to {widest} mm wide."
+}
+
+table explain_hindrance(hindrance: Hindrance, is_bound: Bool) -> Str {
+  :mark_leaves_blank | _     => "keeping all of its marked area would leave some of the page blank."
+  :mark_is_unsafe    | false => "its marked area would be too near the edge, outside the safe area."
+  :mark_is_unsafe    | true  => "its marked area would be too near the edge or the spine, outside the safe area."
 }
 
 fn explain_repeat(uses: [Int]) -> Text {

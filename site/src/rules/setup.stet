@@ -2,6 +2,9 @@
 import json { Json }
 import ./rect { Length, Rect, millimeter }
 
+// Trimming isn't exact, and may take this much from any edge.
+const trimming_error = 5 * millimeter
+
 pub table Paper | label: Str           | width_mm: Int | height_mm: Int {
   small_square  | "Square, 21 × 21 cm" | 210           | 210
   large_square  | "Square, 30 × 30 cm" | 300           | 300
@@ -17,6 +20,7 @@ pub type Dpi = u16 where 72 <= it <= 1200, "Enter a whole number from 72 to 1,20
 pub type Margin = Int where 5 <= it <= 30
 pub type Gap = Int where 0 <= it <= 10
 pub type Allowance = Int where 0 <= it <= 20
+pub type Bleed = Int where 0 <= it <= 6
 
 pub type Millimeters = Decimal(1)
 
@@ -34,6 +38,7 @@ pub data Setup {
   gap_mm: Gap = 4,
   is_bound: Bool = false,
   spine_mm: Allowance = 6,  // This only counts in a bound album.
+  bleed_mm: Bleed = 3,
 }
 
 pub Setup is Json
@@ -82,14 +87,38 @@ pub spec fn is_inside_margins(area: Rect, setup: Setup, number: Int) -> Bool {
   every border in borders(area, setup, number) { border >= setup.margin_mm * 1_000_000 }
 }
 
+pub spec fn is_safe(area: Rect, setup: Setup, number: Int) -> Bool {
+  every border in borders(area, setup, number) { border >= 5_000_000 }
+}
+
 // The part of a page that's inside the margins. It's the same size on every page, so the planner
 // leaves the number out.
 pub fn Setup.printable(self, number: Int = 1) -> Rect {
   claim @size().bounds().contains(result)
   claim every border in borders(result, self, number) { border == @margin_mm * 1_000_000 }
 
+  @inside(@margin_mm * millimeter, number)
+}
+
+// The part of a page that neither trimming nor the spine can take.
+pub fn Setup.safe_area(self, number: Int) -> Rect {
+  claim every border in borders(result, self, number) { border == 5_000_000 }
+
+  @inside(trimming_error, number)
+}
+
+// The cell of a picture that fills its page.
+pub fn Setup.with_bleed(self) -> Rect {
+  claim every border in borders(result, Setup { ..self, is_bound: false }, 1) {
+    border == -@bleed_mm * 1_000_000
+  }
+
+  (paper, bleed) = (@size().bounds(), @bleed())
+  Rect { x: -bleed, y: -bleed, width: paper.width + 2 * bleed, height: paper.height + 2 * bleed }
+}
+
+fn Setup.inside(self, margin: Length, number: Int) -> Rect {
   paper = @size().bounds()
-  margin = @margin_mm * millimeter
   spine = if @is_bound { @spine_mm * millimeter } else { 0 }
   Rect {
     x: if @side(number) == some(:right) { margin + spine } else { margin },
@@ -100,3 +129,5 @@ pub fn Setup.printable(self, number: Int = 1) -> Rect {
 }
 
 pub fn Setup.gap(self) -> Length { @gap_mm * millimeter }
+
+pub fn Setup.bleed(self) -> Length { @bleed_mm * millimeter }

@@ -4,22 +4,37 @@ import ./album { Album, Page }
 import ./division { comes_before }
 import ./layout { Item }
 import ./lettering { Lettering, Wording }
-import ./placement { Placement, place }
-import ./rect { Rect, inch, millimeter }
-import ./setup { PageSize, Setup, Side, is_inside_margins }
+import ./placement { Hindrance, Placement, can_place_safely, is_slid_into, place, place_safely }
+import ./rect { Length, Rect, inch, millimeter }
+import ./setup { PageSize, Setup, Side, is_inside_margins, is_safe }
 
 // Moving cuts by hand can squeeze a print below this, where it would vanish unnoticed.
 const least_print_side = 3 * millimeter
 
-pub data Print { placement: Placement, is_coarse: Bool, is_repeated: Bool }
+// A print has a hindrance if it's set to fill its page, and can't.
+pub data Print {
+  placement: Placement,
+  is_coarse: Bool,
+  is_repeated: Bool,
+  hindrance: Hindrance? = none,
+}
 
 pub type Filling = print(Print) | lettering(Lettering)
 
 // `id` is the item's. The label, such as "2B", ties a proof to the crop list.
 pub data Slot { key id: Int, label: Text, cell: Rect, filling: Filling }
 
-// `id` is the page's.
-pub data Sheet { key id: Int, number: Int, size: PageSize, side: Side?, slots: List<Slot> }
+pub data FullPage { bleed: Length, safe_area: Rect }
+
+// `id` is the page's. It has `full_page` just while a picture does fill it.
+pub data Sheet {
+  key id: Int,
+  number: Int,
+  size: PageSize,
+  side: Side?,
+  slots: List<Slot>,
+  full_page: FullPage? = none,
+}
 
 // The slot shows the item's own picture, inside its cell, with just the flags that it should have.
 spec fn is_true_to(slot: Slot, item: Item, album: Album) -> Bool {
@@ -39,6 +54,8 @@ pub fn sheets(album: Album) -> List<Sheet> {
   claim result.size == album.pages.size
   claim every index, page in album.pages { shows(result[index], page, album) }
   claim every sheet in result { is_tidy(sheet, album.setup) }
+  claim every sheet in result { keeps_marks_safe(sheet, album.setup) }
+  claim every index, page in album.pages { fills_as_chosen(result[index], page, album.setup) }
   claim every index, sheet in result { is_labeled(sheet, index + 1) }
 
   List.filled_by(album.pages.size, index => sheet(album, album.pages[index], index + 1))
@@ -50,11 +67,55 @@ spec fn shows(sheet: Sheet, page: Page, album: Album) -> Bool {
     and every index, slot in sheet.slots { is_true_to(slot, page.layout.items[index], album) }
 }
 
-// The sheet is of the chosen size, and its cells are inside the margins and clear of each other.
+// The sheet is of the chosen size, and its cells are clear of each other. They're inside the
+// margins, unless a picture fills the page.
 spec fn is_tidy(sheet: Sheet, setup: Setup) -> Bool {
   sheet.size == setup.size() and every later, slot in sheet.slots {
-    is_inside_margins(slot.cell, setup, sheet.number)
+    (sheet.full_page is not none or is_inside_margins(slot.cell, setup, sheet.number))
       and every earlier in 0..later { comes_before(sheet.slots[earlier].cell, slot.cell) }
+  }
+}
+
+// Nothing that matters can be trimmed off, or lost in the spine.
+spec fn keeps_marks_safe(sheet: Sheet, setup: Setup) -> Bool {
+  every slot in sheet.slots {
+    if slot.filling is :print(print) and print.placement.picture.mark is some(mark) {
+      is_safe(on_paper(mark, print.placement), setup, sheet.number)
+    }
+  }
+}
+
+spec fn on_paper(pixels: Rect, placed: Placement) -> Rect {
+  Rect {
+    x: placed.frame.x + (pixels.x - placed.crop.x) * placed.pitch,
+    y: placed.frame.y + (pixels.y - placed.crop.y) * placed.pitch,
+    width: pixels.width * placed.pitch,
+    height: pixels.height * placed.pitch,
+  }
+}
+
+// A picture fills its page just when it's set to, and can. If it's set to and can't, it has a
+// hindrance, and all the space inside the margins.
+spec fn fills_as_chosen(sheet: Sheet, page: Page, setup: Setup) -> Bool {
+  if not page.should_fill {
+    return sheet.full_page is none and every slot in sheet.slots {
+      if slot.filling is :print(print) { print.hindrance is none }
+    }
+  }
+
+  [slot] = sheet.slots else return false
+  :print(print) = slot.filling else return false
+  (picture, safe_area) = (print.placement.picture, setup.safe_area(sheet.number))
+  if can_place_safely(picture, setup.with_bleed(), safe_area) {
+    sheet.full_page == FullPage { bleed: setup.bleed_mm * 1_000_000, safe_area }
+      and print.hindrance is none
+      and slot.cell == setup.with_bleed()
+      and is_slid_into(print.placement, place(picture, slot.cell), safe_area)
+  } else {
+    sheet.full_page is none
+      and print.hindrance is not none
+      and slot.cell == setup.printable(sheet.number)
+      and print.placement == place(picture, slot.cell)
   }
 }
 
@@ -68,8 +129,11 @@ spec fn is_labeled(sheet: Sheet, number: Int) -> Bool {
 pub fn sheet(album: Album, page: Page, number: Int) -> Sheet {
   claim shows(result, page, album)
   claim is_tidy(result, album.setup)
+  claim keeps_marks_safe(result, album.setup)
+  claim fills_as_chosen(result, page, album.setup)
   claim is_labeled(result, number)
 
+  if page.should_fill { return filled_sheet(album, page, number) }
   cells = page.layout.cells(album.setup, number)
   slots = List.filled_by(cells.size, index => {
     (item, cell) = (page.layout.items[index], cells[index])
@@ -79,23 +143,53 @@ pub fn sheet(album: Album, page: Page, number: Int) -> Sheet {
   Sheet { id: page.id, number, size: album.setup.size(), side: album.setup.side(number), slots }
 }
 
+fn filled_sheet(album: Album, page: Page, number: Int) -> Sheet {
+  (setup, item) = (album.setup, page.layout.items[0])
+  :picture(id) = item.content else panic("only a picture is set to fill its page")
+  picture = album.picture(id) else panic("a placed picture is always listed")
+  (cell, safe_area) = (setup.with_bleed(), setup.safe_area(number))
+  var sheet = Sheet { id: page.id, number, size: setup.size(), side: setup.side(number), slots: [] }
+  placement = place_safely(picture, cell, safe_area) catch hindrance {
+    inside = setup.printable(number)
+    print = Print { ..flagged(album, place(picture, inside)), hindrance }
+    sheet.slots.push(Slot {
+      id: item.id,
+      label: label(number, 0),
+      cell: inside,
+      filling: :print(print),
+    })
+
+    return sheet
+  }
+
+  filling = Filling.print(flagged(album, placement))
+  sheet.slots.push(Slot { id: item.id, label: label(number, 0), cell, filling })
+  sheet.full_page = FullPage { bleed: setup.bleed(), safe_area }
+  sheet
+}
+
 fn label(number: Int, index: Int) -> Text { "{number}{Char('A' + u8(index))}" }
 
 fn fill(album: Album, item: Item, cell: Rect) -> Filling {
   match item.content {
     :caption(caption) => :lettering(Wording(caption).letter(cell))
     :picture(id) => {
-      placement = place(album.picture(id) else panic("a placed picture is always listed"), cell)
-      is_coarse = placement.is_below(album.setup.dpi)
-      :print(Print { placement, is_coarse, is_repeated: album.uses(id) > 1 })
+      picture = album.picture(id) else panic("a placed picture is always listed")
+      :print(flagged(album, place(picture, cell)))
     }
   }
+}
+
+fn flagged(album: Album, placement: Placement) -> Print {
+  is_coarse = placement.is_below(album.setup.dpi)
+  Print { placement, is_coarse, is_repeated: album.uses(placement.picture.id) > 1 }
 }
 
 pub table Flag | label: Str {
   coarse       | "Coarse"
   repeated     | "Repeat"
   cramped      | "Doesn't fit"
+  cannot_fill  | "Can't fill"
 }
 
 spec fn is_under_3_mm(frame: Rect) -> Bool { frame.width < 3_000_000 or frame.height < 3_000_000 }
@@ -103,6 +197,7 @@ spec fn is_under_3_mm(frame: Rect) -> Bool { frame.width < 3_000_000 or frame.he
 pub fn Slot.flags(self) -> List<Flag> {
   claim result.has(:coarse) == (@filling is :print(print) and print.is_coarse)
   claim result.has(:repeated) == (@filling is :print(print) and print.is_repeated)
+  claim result.has(:cannot_fill) == (@filling is :print(print) and print.hindrance is not none)
   claim result.has(:cramped) == match @filling {
     :print(print) => is_under_3_mm(print.placement.frame)
     :lettering(lettering) => not lettering.fits
@@ -115,6 +210,7 @@ pub fn Slot.flags(self) -> List<Flag> {
       if print.is_repeated { flags.push(:repeated) }
       frame = print.placement.frame
       if min(frame.width, frame.height) < least_print_side { flags.push(:cramped) }
+      if print.hindrance is not none { flags.push(:cannot_fill) }
     }
     :lettering(lettering) => if not lettering.fits { flags.push(:cramped) }
   }
