@@ -3,7 +3,7 @@ import editing { Draft }
 import unicode
 import widgets/dialog { Dialog }
 import ../rules/album { Album, Settings }
-import ../rules/setup { Allowance, Dpi, Gap, Margin, PageSize, Paper, Setup }
+import ../rules/setup { Allowance, Bleed, Dpi, Gap, Margin, PageSize, Paper, Setup }
 import ../session
 import ./escape { escape_guard }
 
@@ -17,6 +17,7 @@ pub view EditSetup(album: Album, on.close) {
   var gap_mm: Gap = album.setup.gap_mm
   var is_bound = album.setup.is_bound
   var spine_mm: Allowance = album.setup.spine_mm
+  var bleed_mm: Bleed = album.setup.bleed_mm
 
   // Unlike a plain var, a Draft keeps half a number through the click on Keep editing.
   var dpi = Draft<Dpi>.of(@opened_with.setup.dpi)
@@ -36,6 +37,7 @@ pub view EditSetup(album: Album, on.close) {
       gap_mm: @gap_mm,
       is_bound: @is_bound,
       spine_mm: @spine_mm,
+      bleed_mm: @bleed_mm,
     }
   }
 
@@ -72,20 +74,22 @@ pub view EditSetup(album: Album, on.close) {
         <input aria-label="Print resolution, in dpi" inputmode="numeric" value={edit @dpi}/>
         <small>"Anything below this is flagged. Most printers ask for 300."</small>
       </label>
-      <label>
-        "Margin: {@margin_mm} mm"
-        <input type="range" aria-label="Margin" min="5" max="30" value={edit @margin_mm}/>
-      </label>
-      <label>
-        "Gap between pictures: {@gap_mm} mm"
-        <input
-          type="range"
-          aria-label="Gap between pictures"
-          min="0"
-          max="10"
-          value={edit @gap_mm}
-        />
-      </label>
+      <div class="pair">
+        <label>
+          "Margin: {@margin_mm} mm"
+          <input type="range" aria-label="Margin" min="5" max="30" value={edit @margin_mm}/>
+        </label>
+        <label>
+          "Gap between pictures: {@gap_mm} mm"
+          <input
+            type="range"
+            aria-label="Gap between pictures"
+            min="0"
+            max="10"
+            value={edit @gap_mm}
+          />
+        </label>
+      </div>
       <div class="pair">
         <label><input type="checkbox" checked={edit @is_bound}/>"Bound as a book"</label>
         <label>
@@ -94,6 +98,11 @@ pub view EditSetup(album: Album, on.close) {
         </label>
         <small class="muted">"In a book, the allowance is added to the margin by the spine."</small>
       </div>
+      <label>
+        "Bleed: {@bleed_mm} mm"
+        <input type="range" aria-label="Bleed" min="0" max="6" value={edit @bleed_mm}/>
+        <small>"A picture that fills its page runs this far past each edge."</small>
+      </label>
       <footer>
         <button type="button" on.click={on.close()}>"Cancel"</button>
         <button class="primary" disabled={@chosen is none or @new_title.is_empty()}>"Save"</button>

@@ -79,6 +79,7 @@ test "Escape asks about each field, just while it's changed" {
     ("Margin", "25"),
     ("Gap between pictures", "10"),
     ("Spine allowance", "7"),
+    ("Bleed", "0"),
   ] {
     check_field(tab, css("#setup"), field, entry)
   }

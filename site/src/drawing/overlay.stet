@@ -5,14 +5,16 @@ import ../rules/rect { Rect, in_mm }
 import ../rules/setup { PageLength, PageSize }
 import ../rules/sheet { Flag, Sheet }
 
-// A box over one part of the paper.
+// A box over one part of the paper, less any of it that's trimmed off.
 pub view Over(area: Rect, size: PageSize, children: view(), ...div) {
+  live box = size.trim(area)
+
   <div
     class="over"
-    style.left="{percent_of(area.x, size.width)}%"
-    style.top="{percent_of(area.y, size.height)}%"
-    style.width="{percent_of(area.width, size.width)}%"
-    style.height="{percent_of(area.height, size.height)}%"
+    style.left="{percent_of(@box.x, size.width)}%"
+    style.top="{percent_of(@box.y, size.height)}%"
+    style.width="{percent_of(@box.width, size.width)}%"
+    style.height="{percent_of(@box.height, size.height)}%"
     ...
   >
     children()
@@ -32,7 +34,9 @@ pub view FlagBadges(sheet: Sheet) {
           <span class="flag repeated"><Icon name={icons.images}/>{Flag.repeated.label}</span>
         }
       }
-      if slot.flags().has(:cramped) { <span class="flag">{Flag.cramped.label}</span> }
+      for flag in [Flag.cramped, Flag.cannot_fill] {
+        if slot.flags().has(flag) { <span class="flag">{flag.label}</span> }
+      }
     </Over>
   }
 }

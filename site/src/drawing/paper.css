@@ -4,6 +4,10 @@
 .mark { stroke: #fff; stroke-dasharray: 5 4; }
 .mark-backing { stroke: #0003; }
 
+.safe-area, .safe-backing { fill: none; vector-effect: non-scaling-stroke; }
+.safe-area { stroke: #1f6b66; stroke-width: 1; }
+.safe-backing { stroke: #fffb; stroke-width: 3; }
+
 text {
   fill: #38322c;
   font-family: var(--font-heading);

@@ -17,7 +17,15 @@ pub view SheetDrawing(sheet: Sheet, shows_marks: Bool = false) {
         :lettering(lettering) => <Lines lettering={lettering} cell={slot.cell}/>
       }
     }
+    if shows_marks and sheet.full_page is some(full) { <SafeArea area={full.safe_area}/> }
   </svg>
+}
+
+view SafeArea(area: Rect) {
+  (x, y, width, height) = (in_mm(area.x), in_mm(area.y), in_mm(area.width), in_mm(area.height))
+
+  <rect class="safe-backing" x={x} y={y} width={width} height={height}/>
+  <rect class="safe-area" x={x} y={y} width={width} height={height}/>
 }
 
 pub view Cropped(placement: Placement, shows_mark: Bool) {

@@ -5,6 +5,7 @@ import ../dialogs/dialogs
 import ../drawing/picture_name { PictureName }
 import ../rules/phrases { explain_flag, percent, size_in_mm }
 import ../rules/placement { Placement }
+import ../rules/rect { in_mm }
 import ../rules/sheet { Slot }
 import ../session
 
@@ -23,7 +24,10 @@ pub view Inspector(slot: Slot) {
     for flag in slot.flags() {
       <p class="danger">{explain_flag(flag, slot, session.album)}</p>
     }
-    if slot.filling is :print(print) { <Facts placed={print.placement}/> }
+    if slot.filling is :print(print) {
+      <Facts placed={print.placement}/>
+      <FillSwitch item_id={slot.id}/>
+    }
     <div class="actions">
       <button class="small" on.click={dialogs.open_item(slot.id)}>
         if slot.filling is :print(_) { "Mark area…" } else { "Edit words…" }
@@ -46,6 +50,26 @@ view Facts(placed: Placement) {
     <dt>"Cropped away"</dt>
     <dd>{percent(placed.loss())}</dd>
   </dl>
+}
+
+view FillSwitch(item_id: Int) {
+  live is_alone = session.page.layout.is_one_picture()
+
+  <label>
+    <input
+      type="checkbox"
+      role="switch"
+      disabled={not @is_alone}
+      checked={session.page.should_fill}
+      on.change={session.apply(:fill_page(item_id, checked))}
+    />
+    "Fill the page"
+  </label>
+  if not @is_alone {
+    <p class="muted">{session.explain(:is_not_alone)}</p>
+  } else if session.open_sheet.full_page is some(full) and full.bleed > 0 {
+    <p class="muted">"These figures count {in_mm(full.bleed)} mm of bleed on each side."</p>
+  }
 }
 
 view SwapMenu(item_id: Int) {

@@ -17,6 +17,8 @@ pub view Offers() {
     <p class="muted">
       if @offers.is_empty() {
         "Put something on this page, and the planner will offer ways to arrange it."
+      } else if session.page.should_fill {
+        "This picture is set to fill the page. Picking an arrangement ends that."
       } else if session.page.is_by_hand {
         "Yours is kept until you add or remove something. "
         <button class="link" on.click={session.apply(:replan(session.page.id))}>
@@ -42,7 +44,7 @@ view Offer(layout: Layout, number: Int) {
 
   <button
     class="plain offer"
-    aria-pressed={layout == session.page.layout}
+    aria-pressed={layout == session.page.layout and not session.page.should_fill}
     on.click={session.apply(:arrange(session.page.id, layout))}
   >
     <span class="sr-only">"Arrangement {number}: "</span>

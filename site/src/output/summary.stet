@@ -7,6 +7,7 @@ pub view Summary(title: Str, children: view(), ...header) {
   live flags = session.sheets.flat_map(sheet => sheet.slots.flat_map(slot => slot.flags()))
   live coarse = @flags.count(flag => flag == :coarse)
   live cramped = @flags.count(flag => flag == :cramped)
+  live unfilled = @flags.count(flag => flag == :cannot_fill)
   live repeated = session.album.pictures.count(picture => session.album.uses(picture.id) > 1)
   live unplaced = session.album.unplaced().size
 
@@ -28,6 +29,11 @@ pub view Summary(title: Str, children: view(), ...header) {
         }
         if @cramped > 0 {
           <span class="flag">{@cramped.with_noun("item doesn't fit", "items don't fit")}</span>
+        }
+        if @unfilled > 0 {
+          <span class="flag">
+            {@unfilled.with_noun("picture can't fill its page", "pictures can't fill their pages")}
+          </span>
         }
         if @flags.is_empty() { <span class="badge success">"Nothing is flagged"</span> }
         if @unplaced > 0 {

@@ -59,6 +59,17 @@ pub fn PageSize.bounds(self) -> Rect {
   Rect { x: 0, y: 0, width: @width.units * tenth, height: @height.units * tenth }
 }
 
+// The part of an area that's still there once the page is trimmed.
+pub fn PageSize.trim(self, area: Rect) -> Rect {
+  (x, y, page) = (max(area.x, 0), max(area.y, 0), @bounds())
+  Rect {
+    x,
+    y,
+    width: min(area.right(), page.width) - x,
+    height: min(area.bottom(), page.height) - y,
+  }
+}
+
 pub table Side | label: Str {
   left         | "Left"
   right        | "Right"
