@@ -3,8 +3,8 @@ import icons { Icon }
 import extra/data_table { column }
 import ../downloads { download }
 import ../rules/crop_list { Entry, entries, to_csv }
-import ../rules/phrases { size_in_mm }
-import ../rules/rect { in_mm }
+import ../rules/phrases { page_size_in_mm, size_in_mm }
+import ../rules/rect { in_mm, mm_text }
 import ../session
 import ./summary { Summary }
 
@@ -20,6 +20,9 @@ pub view CropList() {
     column("frame.width", "Printed size"),
     column("dpi", "Dpi", numeric: true),
     column("flags", "Flags", sortable: false, has_data: false),
+    column("page_size", "Page size", sortable: false, has_data: false),
+    column("bleed", "Bleed"),
+    column("side", "Side", sortable: false, has_data: false),
   ]
   live table = data_table.table(@rows, row => row.label, @columns, is_paged: false)
 
@@ -43,7 +46,8 @@ pub view CropList() {
       view cell(row, field) { <Cell row={row} field={field}/> }
     </data_table.Table>
     <p class="muted legend">
-      "Positions are across and then down, from the top left corner of the upright picture or of the page."
+      "Positions are across and then down, from the top left corner of the upright picture or of the "
+      "trimmed page. A negative one is in the bleed."
     </p>
   </div>
 }
@@ -55,9 +59,12 @@ view Cell(row: Entry, field: Str) {
     "original.width" => "{row.original.width} × {row.original.height} px"
     "crop.x" => "{row.crop.x}, {row.crop.y}"
     "crop.width" => "{row.crop.width} × {row.crop.height} px"
-    "frame.x" => "{in_mm(row.frame.x).to_fixed(1)}, {in_mm(row.frame.y).to_fixed(1)} mm"
+    "frame.x" => "{mm_text(row.frame.x, 1)}, {mm_text(row.frame.y, 1)} mm"
     "frame.width" => "{size_in_mm(row.frame)}"
     "dpi" => "{row.dpi}"
+    "page_size" => "{page_size_in_mm(row.page_size)}"
+    "bleed" => "{in_mm(row.bleed)} mm"
+    "side" => "{row.side?.label else ""}"
     else => for flag in row.flags {
       <span class="flag" class.repeated={flag == :repeated}>{flag.label}</span> " "
     }

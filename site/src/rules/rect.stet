@@ -30,6 +30,12 @@ pub fn Rect.centered(self, width: Length, height: Length) -> Rect {
 
 pub fn in_mm(length: Int) -> F64 { F64(length) / F64(millimeter) }
 
+// A position that rounds to nothing has no minus sign.
+pub fn mm_text(length: Int, places: u8) -> Text {
+  text = in_mm(length).to_fixed(places)
+  if text.to_float() == 0.0 { text.replace("-", "") } else { text }
+}
+
 pub spec fn covers(rect: Rect, x: Int, y: Int) -> Bool {
   rect.x <= x < rect.x + rect.width and rect.y <= y < rect.y + rect.height
 }

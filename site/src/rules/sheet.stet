@@ -225,6 +225,9 @@ pub fn Slot.name(self) -> Text {
   }
 }
 
+// How far a picture runs past each edge.
+pub fn Sheet.bleed(self) -> Length { @full_page?.bleed else 0 }
+
 // The number of the page across the spine, which the book may not have.
 pub fn Sheet.facing_number(self) -> Int? {
   match try @side {
