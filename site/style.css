@@ -46,24 +46,24 @@ dialog.confirm h2 { margin-bottom: 16px; }
 
 @page { size: landscape; margin: 12mm; }
 
-/* A proof's sheet is 30 mm wider than its paper and 150 mm taller, for the trim marks and the key.
-   On the narrowest paper, that's room for nine names of eight lines each. */
-@page small_square { size: 240mm 360mm; margin: 8mm; }
+/* A proof's sheet is 30 mm wider than its paper and 150 mm taller, for the bleed, the trim marks
+   and the key. On the narrowest paper, that's room for nine names of eight lines each. */
+@page small_square { size: 240mm 360mm; margin: 4mm; }
 .paper-small_square { page: small_square; }
-@page large_square { size: 330mm 450mm; margin: 8mm; }
+@page large_square { size: 330mm 450mm; margin: 4mm; }
 .paper-large_square { page: large_square; }
-@page a5_landscape { size: 240mm 298mm; margin: 8mm; }
+@page a5_landscape { size: 240mm 298mm; margin: 4mm; }
 .paper-a5_landscape { page: a5_landscape; }
-@page a4_landscape { size: 327mm 360mm; margin: 8mm; }
+@page a4_landscape { size: 327mm 360mm; margin: 4mm; }
 .paper-a4_landscape { page: a4_landscape; }
-@page a4_portrait { size: 240mm 447mm; margin: 8mm; }
+@page a4_portrait { size: 240mm 447mm; margin: 4mm; }
 .paper-a4_portrait { page: a4_portrait; }
-@page a3_landscape { size: 450mm 447mm; margin: 8mm; }
+@page a3_landscape { size: 450mm 447mm; margin: 4mm; }
 .paper-a3_landscape { page: a3_landscape; }
 
 /* A narrower custom page gets as wide a sheet as that paper, since its key needs as much room. */
 @page custom {
   size: calc(max(var(--page-width), 210mm) + 30mm) calc(var(--page-height) + 150mm);
-  margin: 8mm;
+  margin: 4mm;
 }
 .paper-custom { page: custom; }

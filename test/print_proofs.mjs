@@ -23,6 +23,8 @@ const customSizes = [[120, 120], [120, 450], [450, 120], [450, 450], [203.2, 254
 const nineNames = pattern =>
   [..."123456789"].map(digit => [...pattern.repeat(59)].slice(0, 59).join("") + digit);
 
+const filling = ["W".repeat(60)];
+
 // A word that's just over half a line wide wastes the most room.
 const albums = [
   nineNames("W"),
@@ -30,6 +32,7 @@ const albums = [
   nineNames("🎂"),
   nineNames("‱"),
   ["a".repeat(50) + "b".repeat(50)],
+  filling,
 ];
 
 const pixelsPerMm = 96 / 25.4;
@@ -142,9 +145,9 @@ async function checkProof(names, pageSize, paper = "") {
   const sheets = [...pdf.matchAll(/\/MediaBox \[0 0 ([\d.]+) /g)];
   assert.equal(sheets.length, 1);
 
-  // Chromium would shrink a proof that spilled over the sheet's margins, which are 8 mm each.
+  // Chromium would shrink a proof that spilled over the sheet's margins, which are 4 mm each.
   // The window is taller than any sheet, so that no scroll bar takes from its width.
-  const width = Math.floor((sheets[0][1] / 72 * 25.4 - 16) * pixelsPerMm);
+  const width = Math.floor((sheets[0][1] / 72 * 25.4 - 8) * pixelsPerMm);
   const device = { width, height: 2400, deviceScaleFactor: 1, mobile: false };
   await send("Emulation.setDeviceMetricsOverride", device);
   await send("Emulation.setEmulatedMedia", { media: "print" });
@@ -159,9 +162,23 @@ async function checkProof(names, pageSize, paper = "") {
   });
 }
 
+// The widest bleed, on a bound page, takes the most room.
+async function fillThePage() {
+  await use("#setup");
+  await use("dialog [type=checkbox]");
+  await use("[aria-label=Bleed]", "6");
+  await use("dialog .primary");
+  await use("[role=tab]:nth-child(1)");
+  await use(".hotspot");
+  await use(".inspector [role=switch]");
+  await use("[role=tab]:nth-child(2)");
+  assert.ok(await run(() => document.querySelector(".bleeds") !== null));
+}
+
 try {
   for (const names of albums) {
     await openPageOf(names);
+    if (names === filling) await fillThePage();
     for (const paper in papers) await checkProof(names, papers[paper], paper);
     for (const size of customSizes) await checkProof(names, size);
   }

@@ -74,7 +74,7 @@ pub view EditSetup(album: Album, on.close) {
         <input aria-label="Print resolution, in dpi" inputmode="numeric" value={edit @dpi}/>
         <small>"Anything below this is flagged. Most printers ask for 300."</small>
       </label>
-      <div class="pair">
+      <div class="pair uneven">
         <label>
           "Margin: {@margin_mm} mm"
           <input type="range" aria-label="Margin" min="5" max="30" value={edit @margin_mm}/>
@@ -90,7 +90,7 @@ pub view EditSetup(album: Album, on.close) {
           />
         </label>
       </div>
-      <div class="pair">
+      <div class="pair uneven">
         <label><input type="checkbox" checked={edit @is_bound}/>"Bound as a book"</label>
         <label>
           "Spine allowance: {@spine_mm} mm"

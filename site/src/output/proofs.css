@@ -2,7 +2,12 @@
 
 .trim { position: relative; outline: 0.5px solid #d8d2c8; }
 
-/* The trim marks are the ends of four lines, whose middles are hidden behind the page. */
+/* The bleed is what lies outside the sheet's own box. The line where it's cut is drawn over it. */
+.bleeds { outline: 1px solid #fff; }
+.bleeds :global(.sheet) { overflow: visible; }
+
+/* The trim marks are the ends of four lines, whose middles are hidden behind the page and its
+   bleed. */
 .trim::before, .trim::after {
   content: "";
   position: absolute;
@@ -10,8 +15,16 @@
   border: 0 solid #38322c;
 }
 
-.trim::before { inset: 0 -4mm; border-block-width: 0.5px; }
-.trim::after { inset: -4mm 0; border-inline-width: 0.5px; }
+.trim::before {
+  inset: 0 calc(-4mm - 100% * var(--bleed) / var(--paper-width));
+  border-block-width: 0.5px;
+}
+
+.trim::after {
+  inset: calc(-4mm - 100% * var(--bleed) / var(--paper-height)) 0;
+  border-inline-width: 0.5px;
+}
+
 .proof { isolation: isolate; }
 
 .place {
@@ -47,6 +60,7 @@ li { display: grid; align-content: start; margin: 0; font-size: 12px; line-heigh
   }
 
   .proof { padding: 28px 28px 20px; box-shadow: var(--paper-shadow); }
+  .trim { margin: calc(100% * var(--bleed-room) / (var(--paper-width) + 2 * var(--bleed-room))); }
 
   /* A book is shown in facing pairs, and its first page is alone on the right. */
   .bound { grid-template-columns: repeat(2, minmax(0, 1fr)); column-gap: 2px; }
@@ -57,12 +71,13 @@ li { display: grid; align-content: start; margin: 0; font-size: 12px; line-heigh
 
 @media print {
   .proof {
-    width: calc(max(var(--paper-width), 210) * 1mm + 12mm);
+    width: calc(max(var(--paper-width), 210) * 1mm + 20mm);
     margin: 0 auto;
-    padding: 6mm 6mm 0;
+    padding: 10mm 10mm 0;
     break-inside: avoid;
   }
 
   .trim { width: calc(var(--paper-width) * 1mm); margin-inline: auto; }
+  figcaption { padding-top: calc(var(--bleed) * 1mm); }
   .proof + .proof { break-before: page; }
 }

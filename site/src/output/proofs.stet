@@ -6,6 +6,7 @@ import ../drawing/paper { SheetDrawing }
 import ../drawing/picture_name { PictureName }
 import ../rules/crop_list { entries }
 import ../rules/phrases { page_size_in_mm }
+import ../rules/rect { in_mm }
 import ../rules/sheet { Sheet }
 import ../session
 import ./summary { Summary }
@@ -20,7 +21,10 @@ pub view Proofs() {
     document.document_element.style.set_property("--page-height", "{size.height}mm")
   }
 
-  <div class="output">
+  // On screen, every proof leaves room for the bleed, so that they're all at one scale.
+  live widest_bleed = session.sheets.map(sheet => sheet.bleed()).max() else 0
+
+  <div class="output" style.--bleed-room={in_mm(@widest_bleed)}>
     <Summary title="Page proofs" class="screen-only">
       <button class="primary" on.click={Window.print()}>
         <Icon name={icons.printer}/>"Print or save as PDF"
@@ -39,8 +43,10 @@ view Proof(sheet: Sheet) {
   <figure
     class="proof paper-{if @setup.custom_size is none { @setup.paper.name } else { "custom" }}"
     style.--paper-width={F64(sheet.size.width)}
+    style.--paper-height={F64(sheet.size.height)}
+    style.--bleed={in_mm(sheet.bleed())}
   >
-    <div class="trim">
+    <div class="trim" class.bleeds={sheet.bleed() > 0}>
       <SheetDrawing sheet={sheet} shows_marks={true}/>
       for print in @prints key print.label {
         <Over area={print.frame} size={sheet.size}><span class="place">{print.label}</span></Over>
@@ -59,6 +65,9 @@ view Proof(sheet: Sheet) {
           <li>
             <span><b>{print.label}</b>" "<PictureName name={print.name}/></span>
             <small>"{crop.width} × {crop.height} from {crop.x}, {crop.y} · {print.dpi} dpi"</small>
+            if print.bleed > 0 {
+              <small>"{in_mm(print.bleed)} mm of bleed on each side"</small>
+            }
           </li>
         }
       </ul>

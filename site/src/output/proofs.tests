@@ -1,7 +1,7 @@
 import test_tabs { css, open_tab, role }
 import ../helpers {
-  book_of, grid_places, has_room_for, open_page_of, open_saved, open_simple_album, open_tower_album,
-  prints, put, whatsapp_names, wide_names,
+  book_filled_by, book_of, lake, grid_places, has_room_for, open_page_of, open_saved,
+  open_simple_album, open_tower_album, prints, put, whatsapp_names, wide_names,
 }
 
 with test_tabs
@@ -87,4 +87,17 @@ test "a book's proofs are in facing pairs, and each says which side it's on" {
     expect grid_places(tab, ".proof") == ["0,0", "-1,1", "0,1", "-1,2"]
     expect not tab.overflows_horizontally(css("html, .proof h3"))
   }
+}
+
+test "a full page's proof shows its bleed outside the trim marks, at true size" {
+  tab = open_saved(book_filled_by(lake()))
+  tab.click(role(:tab, "Proofs"))
+  expect prints(tab, within: ".proof") == ["940 0 4120 4120 at -3 -3 206 206"]
+  expect tab.texts(css(".proof li small"))
+    == ["4120 × 4120 from 940, 0 · 508 dpi", "3 mm of bleed on each side"]
+  expect tab.count(css(".bleeds")) == 1
+  tab.set_printing(true)
+  page = tab.bounding_box(css(".bleeds"))
+  expect [page.width, page.height].map(side => (side / 96.0 * 25.4).to_fixed(1))
+    == ["200.0", "200.0"]
 }
