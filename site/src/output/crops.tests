@@ -127,3 +127,19 @@ test "a copy that was saved before there were books opens unbound, just as it wa
   expect first_row_in_file(tab)
     == "1,1A,Sq,3640,3640,0,0,3640,3640,14.00,14.00,182.00,182.00,508,,210.00,210.00,0.00,"
 }
+
+test "no column is cut off, on a laptop or across a sheet of letter paper" {
+  picture = Picture { id: 0, name: "W".repeat(60), width: 100_000, height: 100_000 }
+  tab = open_saved(changed(book_filled_by(picture), :add_item(:picture(1), :new_page)))
+  tab.click(role(:tab, "Crop list"))
+  for (width, is_printing) in [(1280, false), (1024, false), (965, true)] {
+    tab.resize(width, 800)
+    tab.set_printing(is_printing)
+    (last, header) =
+      (tab.bounding_boxes(role(:cell))[11], tab.bounding_box(css(".output > header")))
+
+    // The table reaches a little past its heading on screen, by the padding of its cells.
+    expect last.x + last.width <= min(header.x + header.width + 12.5, F64(width) + 0.5)
+    expect not tab.overflows_horizontally(css("td"))
+  }
+}
