@@ -31,11 +31,15 @@
   scale: 0.8;
 }
 
-.miniature { position: relative; display: block; text-align: center; }
+/* However narrow the page, there's room under it for its number and its handle. */
+.miniature { position: relative; display: block; min-width: 44px; text-align: center; }
+.bound :global(li:nth-child(even) .sheet) { margin-right: 0; }
+.bound :global(li:nth-child(odd) .sheet) { margin-left: 0; }
 
 .miniature :global(.sheet) {
   width: auto;
   height: 68px;
+  margin-inline: auto;
   box-shadow: 0 0 0 1px var(--border), 0 1px 3px #0003;
 }
 

@@ -61,6 +61,7 @@ li { display: grid; align-content: start; margin: 0; font-size: 12px; line-heigh
 
   .proof { padding: 28px 28px 20px; box-shadow: var(--paper-shadow); }
   .trim { margin: calc(100% * var(--bleed-room) / (var(--paper-width) + 2 * var(--bleed-room))); }
+  figcaption { display: flow-root; }
 
   /* A book is shown in facing pairs, and its first page is alone on the right. */
   .bound { grid-template-columns: repeat(2, minmax(0, 1fr)); column-gap: 2px; }
