@@ -61,6 +61,9 @@ pub fn changed(before: Album, change: Change) -> Album fails Refusal {
   // An item that's moved lands on a page.
   claim if succeeds and change is :move_item(id, _) { has_item(result, id) }
 
+  // A page is only set to be filled by someone who chose that, and never by the planner.
+  claim if succeeds and change is not :fill_page(_, true) { fills_no_more(before, result) }
+
   var album = copy before
   match change {
     :add_pictures(pictures) => for picture in pictures { add_picture(edit album, picture) }
@@ -113,6 +116,20 @@ spec fn keeps_items(before: Album, after: Album) -> Bool {
   every page in before.pages {
     every item in page.layout.items { is_on_page(after, page.id, item) }
   }
+}
+
+// Each page that's set to be filled already was, and has the item that it had.
+spec fn fills_no_more(before: Album, after: Album) -> Bool {
+  every page in after.pages {
+    not page.should_fill or any was in before.pages {
+      was.id == page.id and was.should_fill and was.layout.items == page.layout.items
+    }
+  }
+}
+
+// The choice to fill a page stands for just as long as the page has the same item.
+spec fn keeps_choice(was: Page, now: Page) -> Bool {
+  now.should_fill == (was.should_fill and now.layout.items == was.layout.items)
 }
 
 spec fn has_item(album: Album, id: Int) -> Bool {
@@ -202,6 +219,7 @@ fn remove_picture(edit album: Album, picture: Picture) {
 
 fn remove_items(edit album: Album, should_go: fn(Item) -> Bool) {
   claim differ_only_in_layouts(album, old album)
+  claim every index, page in album.pages { keeps_choice((old album).pages[index], page) }
   claim every index, page in album.pages {
     is_permutation(
       page.layout.items,
@@ -215,6 +233,7 @@ fn remove_items(edit album: Album, should_go: fn(Item) -> Bool) {
       album.pages[later] == (old album).pages[later]
     }
 
+    invariant every done in 0..index { keeps_choice((old album).pages[done], album.pages[done]) }
     invariant every done in 0..index {
       is_permutation(
         album.pages[done].layout.items,
@@ -318,6 +337,8 @@ fn remove_page(edit album: Album, id: Int) {
 fn place_the_rest(edit album: Album) {
   claim keeps_items(old album, album)
   claim if (old album).lists_all() { album.lists_all() }
+  claim if tells_pictures_apart(old album) { tells_pictures_apart(album) }
+  claim fills_no_more(old album, album)
 
   for group in page_groups(album.unplaced()) {
     index = album.pages.find_where(page => page.layout.items.is_empty()) else add_page(edit album)

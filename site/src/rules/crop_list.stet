@@ -57,7 +57,12 @@ pub fn entries(sheet: Sheet) -> List<Entry> {
   }
 
   var found = List<Entry>()
-  for slot in sheet.slots {
+  for done, slot in sheet.slots {
+    invariant found.size == sheet.slots[..done].count(it => it.filling is :print(_))
+    invariant every index, earlier in sheet.slots[..done].filter(it => it.filling is :print(_)) {
+      describes(found[index], earlier, sheet)
+    }
+
     if slot.filling is :print(print) { found.push(entry(sheet, slot, print.placement)) }
   }
 

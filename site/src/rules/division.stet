@@ -80,3 +80,23 @@ pub fn seams(cuts: [Cut], area: Rect, gap: Length) -> List<Seam> {
     + seams(cuts[1..middle], first, gap)
     + seams(cuts[middle..], second, gap)
 }
+
+pub spec fn is_shifted(was: Rect, now: Rect, distance: Int) -> Bool {
+  now.x == was.x + distance
+    and now.y == was.y
+    and now.width == was.width
+    and now.height == was.height
+}
+
+// Moving an area sideways moves each of its cells as far, and changes nothing else.
+pub proof fn cells_shift(cuts: [Cut], area: Rect, moved: Rect, gap: Length) {
+  require is_shifted(area, moved, moved.x - area.x)
+  claim every index, cell in cells(cuts, area, gap) {
+    is_shifted(cell, cells(cuts, moved, gap)[index], moved.x - area.x)
+  }
+
+  cut = cuts.first() else return
+  (parts, moved_parts) = (cut.split(area, gap), cut.split(moved, gap))
+  cells_shift(cuts[1..second_part(cuts)], parts.0, moved_parts.0, gap)
+  cells_shift(cuts[second_part(cuts)..], parts.1, moved_parts.1, gap)
+}

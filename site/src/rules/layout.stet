@@ -46,6 +46,24 @@ pub fn Layout.cells(self, setup: Setup, number: Int = 1) -> List<Rect> {
   division.cells(@cuts, @block(setup, number), setup.gap())
 }
 
+// On another page, each cell has moved just as far as the margins have, and is the same size.
+pub proof fn cells_shift_with_margins(layout: Layout, setup: Setup, from: Int, to: Int) {
+  claim every index, cell in layout.cells(setup, number: from) {
+    division.is_shifted(
+      cell,
+      layout.cells(setup, number: to)[index],
+      setup.printable(number: to).x - setup.printable(number: from).x,
+    )
+  }
+
+  division.cells_shift(
+    layout.cuts,
+    layout.block(setup, number: from),
+    layout.block(setup, number: to),
+    setup.gap(),
+  )
+}
+
 pub fn Layout.seams(self, setup: Setup, number: Int) -> List<Seam> {
   division.seams(@cuts, @block(setup, number), setup.gap())
 }

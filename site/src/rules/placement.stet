@@ -1,4 +1,5 @@
 // How one picture is cropped and scaled to fit one cell of a page.
+import ./division { is_shifted }
 import ./picture { Picture, Pixels }
 import ./rect { Length, Rect, inch }
 
@@ -57,6 +58,13 @@ pub fn place(picture: Picture, cell: Rect) -> Placement {
   crop = crop_for(picture, cell)
   pitch = min(cell.width / crop.width, cell.height / crop.height)
   Placement { picture, crop, frame: cell.centered(crop.width * pitch, crop.height * pitch), pitch }
+}
+
+// A cell that's moved keeps its crop, and its print moves with it.
+pub proof fn print_moves_with_cell(picture: Picture, cell: Rect, moved: Rect) {
+  require is_shifted(cell, moved, moved.x - cell.x)
+  claim place(picture, moved).crop == place(picture, cell).crop
+  claim is_shifted(place(picture, cell).frame, place(picture, moved).frame, moved.x - cell.x)
 }
 
 // This compares their shapes, whatever their sizes.
@@ -209,6 +217,7 @@ pub spec fn is_slid_into(slid: Placement, usual: Placement, safe: Rect) -> Bool 
   (start, now) = (usual.crop, slid.crop)
   slid.picture == usual.picture
     and slid.frame == usual.frame
+    and slid.pitch == usual.pitch
     and (now.width, now.height) == (start.width, start.height)
     and is_safe_from(now.x, now.y, usual, safe)
     and every x: Int {

@@ -83,7 +83,7 @@ pub fn Setup.side(self, number: Int) -> Side? {
 
 // The nanometers of paper that are left of an area, above it, right of it and below it, not
 // counting what the spine swallows. This shares nothing with the code that lays a page out.
-spec fn borders(area: Rect, setup: Setup, number: Int) -> [Int] {
+pub spec fn borders(area: Rect, setup: Setup, number: Int) -> [Int] {
   spine = if setup.is_bound { setup.spine_mm * 1_000_000 } else { 0 }
   is_odd = number % 2 != 0
   [
@@ -96,10 +96,6 @@ spec fn borders(area: Rect, setup: Setup, number: Int) -> [Int] {
 
 pub spec fn is_inside_margins(area: Rect, setup: Setup, number: Int) -> Bool {
   every border in borders(area, setup, number) { border >= setup.margin_mm * 1_000_000 }
-}
-
-pub spec fn is_safe(area: Rect, setup: Setup, number: Int) -> Bool {
-  every border in borders(area, setup, number) { border >= 5_000_000 }
 }
 
 // The part of a page that's inside the margins. It's the same size on every page, so the planner

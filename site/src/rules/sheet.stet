@@ -6,7 +6,7 @@ import ./layout { Item }
 import ./lettering { Lettering, Wording }
 import ./placement { Hindrance, Placement, can_place_safely, is_slid_into, place, place_safely }
 import ./rect { Length, Rect, inch, millimeter }
-import ./setup { PageSize, Setup, Side, is_inside_margins, is_safe }
+import ./setup { PageSize, Setup, Side, borders, is_inside_margins }
 
 // Moving cuts by hand can squeeze a print below this, where it would vanish unnoticed.
 const least_print_side = 3 * millimeter
@@ -56,6 +56,10 @@ pub fn sheets(album: Album) -> List<Sheet> {
   claim every sheet in result { is_tidy(sheet, album.setup) }
   claim every sheet in result { keeps_marks_safe(sheet, album.setup) }
   claim every index, page in album.pages { fills_as_chosen(result[index], page, album.setup) }
+  claim every sheet in result {
+    covers_its_cell(sheet) and is_on_its_side(sheet, album.setup)
+  }
+
   claim every index, sheet in result { is_labeled(sheet, index + 1) }
 
   List.filled_by(album.pages.size, index => sheet(album, album.pages[index], index + 1))
@@ -80,18 +84,18 @@ spec fn is_tidy(sheet: Sheet, setup: Setup) -> Bool {
 spec fn keeps_marks_safe(sheet: Sheet, setup: Setup) -> Bool {
   every slot in sheet.slots {
     if slot.filling is :print(print) and print.placement.picture.mark is some(mark) {
-      is_safe(on_paper(mark, print.placement), setup, sheet.number)
+      is_safe(mark, print.placement, setup, sheet.number)
     }
   }
 }
 
-spec fn on_paper(pixels: Rect, placed: Placement) -> Rect {
-  Rect {
-    x: placed.frame.x + (pixels.x - placed.crop.x) * placed.pitch,
-    y: placed.frame.y + (pixels.y - placed.crop.y) * placed.pitch,
-    width: pixels.width * placed.pitch,
-    height: pixels.height * placed.pitch,
-  }
+// Each side of the mark prints at least 5 mm from the page's edge, or from the spine's allowance.
+spec fn is_safe(mark: Rect, placed: Placement, setup: Setup, number: Int) -> Bool {
+  (crop, pitch, border) = (placed.crop, placed.pitch, borders(placed.frame, setup, number))
+  border[0] + (mark.x - crop.x) * pitch >= 5_000_000
+    and border[1] + (mark.y - crop.y) * pitch >= 5_000_000
+    and border[2] + (crop.x + crop.width - mark.x - mark.width) * pitch >= 5_000_000
+    and border[3] + (crop.y + crop.height - mark.y - mark.height) * pitch >= 5_000_000
 }
 
 // A picture fills its page just when it's set to, and can. If it's set to and can't, it has a
@@ -119,6 +123,21 @@ spec fn fills_as_chosen(sheet: Sheet, page: Page, setup: Setup) -> Bool {
   }
 }
 
+// A full page is blank only where rounding to whole pixels has to leave it so.
+spec fn covers_its_cell(sheet: Sheet) -> Bool {
+  if sheet.full_page is none { return true }
+  [slot] = sheet.slots else return false
+  :print(print) = slot.filling else return false
+  (cell, crop, frame) = (slot.cell, print.placement.crop, print.placement.frame)
+  cell.height - frame.height <= cell.height / crop.width + crop.height
+    and cell.width - frame.width <= cell.width / crop.height + crop.width
+}
+
+spec fn is_on_its_side(sheet: Sheet, setup: Setup) -> Bool {
+  (sheet.side == some(:right)) == (setup.is_bound and sheet.number % 2 != 0)
+    and (sheet.side == some(:left)) == (setup.is_bound and sheet.number % 2 == 0)
+}
+
 spec fn is_labeled(sheet: Sheet, number: Int) -> Bool {
   sheet.number == number and every index, slot in sheet.slots {
     index < 9 and slot.label == "{sheet.number}" + "ABCDEFGHI"[index..index + 1]
@@ -131,7 +150,8 @@ pub fn sheet(album: Album, page: Page, number: Int) -> Sheet {
   claim is_tidy(result, album.setup)
   claim keeps_marks_safe(result, album.setup)
   claim fills_as_chosen(result, page, album.setup)
-  claim is_labeled(result, number)
+  claim covers_its_cell(result)
+  claim is_labeled(result, number) and is_on_its_side(result, album.setup)
 
   if page.should_fill { return filled_sheet(album, page, number) }
   cells = page.layout.cells(album.setup, number)
