@@ -2,6 +2,7 @@ import ./layout { Caption }
 import ./lettering { Wording }
 import ./picture { Picture, Pixels }
 import ./placement { Placement, place }
+import ./setup { PageSize }
 
 table Camera | width: Pixels | height: Pixels {
   landscape  | 6000          | 4000
@@ -138,4 +139,17 @@ test "a full page of mixed shapes loses under a tenth to cropping" {
 
   best = placements(offers(brief_for(pictures, Setup {}))[0], pictures, Setup {})
   expect best.sum(placed => placed.loss()) / F64(max_items) < 0.1
+}
+
+test "a full page is planned in the least room that a setup can leave, and in the oddest shapes" {
+  set_time_limit(120s)
+  sizes: List<PageSize> = [
+    PageSize { width: 120, height: 120 },
+    PageSize { width: 120, height: 450 },
+    PageSize { width: 450, height: 120 },
+  ]
+  setup = Setup { custom_size: sizes[each(0..3)], margin_mm: 30, is_bound: true, spine_mm: 20 }
+  pictures = pictures_of(List.filled_by(max_items, index => Shot { camera: Camera.all[index % 6] }))
+  best = offers(brief_for(pictures, setup))[0]
+  expect placements(best, pictures, setup).all(placed => placed.pitch > 0)
 }
