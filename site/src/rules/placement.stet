@@ -1,4 +1,5 @@
 // How one picture is cropped and scaled to fit one cell of a page.
+import ./crop_position { CropPosition }
 import ./division { is_shifted }
 import ./picture { Picture, Pixels }
 import ./rect { Length, Rect, inch }
@@ -101,17 +102,42 @@ fn span_around(kept_start: Int, kept_length: Int, wanted: Int, total: Pixels) ->
   (start.clamp(0, total - length), length)
 }
 
+// Slides the crop to a position, or as near to it as keeps the marked area.
+pub fn Placement.moved_to(self, position: CropPosition) -> Placement {
+  (x, y) = @asked_start(position)
+  mark = @picture.mark else return Placement { ..self, crop: Rect { ..@crop, x, y } }
+  crop = Rect {
+    ..@crop,
+    x: x.clamp(mark.right() - @crop.width, mark.x),
+    y: y.clamp(mark.bottom() - @crop.height, mark.y),
+  }
+
+  Placement { ..self, crop }
+}
+
+// The crop's left and top at a position, if no marked area were in the way.
+fn Placement.asked_start(self, position: CropPosition) -> (Int, Int) {
+  x = position.across.map(step => (@picture.width - @crop.width) * step / 100)
+  y = position.down.map(step => (@picture.height - @crop.height) * step / 100)
+  (x else @crop.x, y else @crop.y)
+}
+
 // Why a picture can't fill its page.
 pub type Hindrance = mark_leaves_blank | mark_is_unsafe
 
-// Crops the picture as `place` does, and slides the crop just far enough to bring the marked area
-// into `safe`.
-pub fn place_safely(picture: Picture, cell: Rect, safe: Rect) -> Placement fails Hindrance {
+// Crops the picture as `place` does, moves the crop to its position, and slides it from there just
+// far enough to bring the marked area into `safe`.
+pub fn place_safely(
+  picture: Picture,
+  cell: Rect,
+  safe: Rect,
+  position: CropPosition = CropPosition {},
+) -> Placement fails Hindrance {
   spec usual = place(picture, cell)
   claim succeeds == can_place_safely(picture, cell, safe)
-  claim if succeeds { is_slid_into(result, usual, safe) }
+  claim if succeeds { is_slid_into(result, usual.moved_to(position), safe) }
 
-  placed = place(picture, cell)
+  placed = place(picture, cell).moved_to(position)
   mark = picture.mark else return placed
   (across, down) = tracks(placed, mark, safe)
   (some(x), some(y)) = (across.nearest(placed.crop.x), down.nearest(placed.crop.y))

@@ -1,3 +1,4 @@
+import ./crop_position { Step }
 import ./rect { millimeter }
 
 const square = Rect { x: 0, y: 0, width: 100 * millimeter, height: 100 * millimeter }
@@ -84,4 +85,57 @@ test "a tall picture's crop slides up or down" {
   tall = Picture { id: 1, name: "Tower", width: 2000, height: 3000, mark }
   low = Rect { ..safe, y: 15_000_000, height: 80_000_000 }
   expect place_safely(tall, square, low).crop == Rect { x: 0, y: 400, width: 2000, height: 2000 }
+}
+
+test "a crop that's moved starts at that share of what's cropped away, rounded down" {
+  (across, x) = each((0, 0), (1, 10), (25, 250), (100, 1000))
+  expect place(landscape(), square).moved_to(CropPosition { across, down: 70 }).crop
+    == Rect { x, y: 0, width: 2000, height: 2000 }
+}
+
+test "a tall picture's crop moves down" {
+  tower = place(Picture { id: 1, name: "Tower", width: 3000, height: 4001 }, square)
+  (down, y) = each((0, 0), (33, 330), (99, 990), (100, 1001))
+  expect tower.moved_to(CropPosition { down }).crop == Rect { x: 0, y, width: 3000, height: 3000 }
+  expect tower.moved_to(CropPosition { across: 0 }) == tower
+}
+
+test "a crop that's moved stops where it would cut into the marked area" {
+  (across, x) = each((0, 300), (30, 300), (31, 310), (69, 690), (70, 700), (100, 700))
+  placed = place(landscape(mark: Rect { x: 700, y: 0, width: 1600, height: 9 }), square)
+  expect placed.moved_to(CropPosition { across }).crop.x == x
+}
+
+test "a crop that has closed in on the marked area can't move" {
+  placed = place(landscape(mark: Rect { x: 100, y: 500, width: 2500, height: 500 }), square)
+  expect placed.moved_to(CropPosition { across: each(0, 100) }) == placed
+}
+
+test "on a full page, it stops sooner, where the mark would leave the safe area" {
+  (across, x) = each((0, 300), (31, 310), (49, 490), (51, 500), (100, 500))
+  picture = landscape(mark: Rect { x: 800, y: 100, width: 1400, height: 10 })
+  expect place_safely(picture, square, safe, position: CropPosition { across }).crop.x == x
+}
+
+// Tries every start, of which there are few in so small a picture.
+fn nearest_start(step: Step, side: Int, length: Int, kept: (Int, Int)) -> Int? {
+  starts = List.filled_by(side - length + 1, start => start)
+  allowed = starts.filter(start => start <= kept.0 and kept.0 + kept.1 <= start + length)
+  allowed.min_by(start => (start - (side - length) * step / 100).abs())
+}
+
+test "any crop, in any cell, moves to the nearest start that keeps its mark" (
+  size: (u8, u8),
+  area: (u8, u8, u8, u8),
+  shape: (u8, u8),
+  across: Step,
+  down: Step,
+) {
+  blank = Picture { id: 1, name: "Odd", width: Int(size.0) + 1, height: Int(size.1) + 1 }
+  picture = blank.with_mark(area.0 % blank.width, area.1 % blank.height, area.2, area.3)
+  mark = picture.mark else panic("it has just been marked")
+  placed = place(picture, Rect { x: 0, y: 0, width: shape.0, height: shape.1 })
+  crop = placed.moved_to(CropPosition { across, down }).crop
+  expect nearest_start(across, picture.width, placed.crop.width, (mark.x, mark.width)) == crop.x
+  expect nearest_start(down, picture.height, placed.crop.height, (mark.y, mark.height)) == crop.y
 }
