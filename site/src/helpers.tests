@@ -66,6 +66,23 @@ pub fn book_filled_by(picture: Picture) -> Album {
   changed(album, :fill_page(album.pages[0].layout.items[0].id, true))
 }
 
+// A loose page with 160 mm each way inside its margins.
+pub const loose = Setup { custom_size: PageSize { width: 200, height: 200 }, margin_mm: 20 }
+
+// On that page, it loses 2000 pixels across.
+pub fn wide_lake(mark: Rect? = none) -> Picture { Picture { ..lake(mark: mark), height: 4000 } }
+
+// Each of its pages has the picture alone, in all the space inside the margins. The first page's id
+// is 0, and its item's is 2.
+pub fn loose_album(picture: Picture, page_count: Size = 1) -> Album {
+  pages = List.filled_by(page_count, index => {
+    layout = Layout { items: [Item { id: 3 * index + 2, content: :picture(1) }] }
+    Page { id: 3 * index, layout, is_by_hand: true }
+  })
+
+  Album { setup: loose, pictures: [Picture { ..picture, id: 1 }], pages, next_id: 3 * page_count }
+}
+
 // An album whose only page has a picture for each name.
 pub fn open_page_of(names: [Text]) -> BrowserTab {
   pictures = names.map(name => Picture { id: 0, name, width: 4032, height: 3024 })

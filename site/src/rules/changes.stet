@@ -1,5 +1,6 @@
 // Everything that can be done to an album.
 import ./album { Album, Page, Settings, tells_pictures_apart }
+import ./crop_position { CropPosition }
 import ./layout { Caption, Content, Item, Layout }
 import ./picture { Picture }
 import ./planner
@@ -20,6 +21,7 @@ pub type Change =
   | move_item(id: Int, to: Destination)
   | swap_items(id: Int, other_id: Int)
   | rewrite_caption(id: Int, was: Caption, now: Caption)
+  | move_crop(item_id: Int, to: CropPosition)
   | remove_item(id: Int)
   | arrange(page_id: Int, layout: Layout)
   | replan(page_id: Int)
@@ -73,6 +75,7 @@ pub fn changed(before: Album, change: Change) -> Album fails Refusal {
     :move_item(id, to) => move_item(edit album, id, to)
     :swap_items(id, other_id) => swap_items(edit album, id, other_id)
     :rewrite_caption(id, was, now) => rewrite_caption(edit album, id, was, now)
+    :move_crop(item_id, to) => move_crop(edit album, item_id, to)
     :remove_item(id) => remove_items(edit album, item => item.id == id)
     :arrange(page_id, layout) => arrange(edit album, find_page(album, page_id), layout)
     :replan(page_id) => plan_again(edit album, find_page(album, page_id))
@@ -292,6 +295,12 @@ fn rewrite_caption(edit album: Album, id: Int, was: Caption, now: Caption) {
   :caption(current) = album.pages[page].layout.items[index].content else fail Refusal.is_gone
   if current != was { fail Refusal.is_stale }
   album.pages[page].layout.items[index].content = :caption(now)
+}
+
+fn move_crop(edit album: Album, item_id: Int, to: CropPosition) {
+  (page, index) = find_item(album, item_id)
+  if album.pages[page].layout.items[index].content is :caption(_) { fail Refusal.is_gone }
+  album.pages[page].layout.items[index].position = to
 }
 
 // A layout that was made before the page's items last changed is refused.

@@ -3,6 +3,7 @@ import json
 import ./album { Album, Page, Settings, read_album }
 import ./changes { Change, Destination, Refusal, changed }
 import ./crop_list { entries }
+import ./crop_position { CropPosition }
 import ./layout { Caption, Content, Item, Layout }
 import ./picture { Picture }
 import ./planner
@@ -39,12 +40,14 @@ fn model_of(album: Album, first_new_id: Int) -> Model {
   model
 }
 
+fn ModelPage.item_ids(self) -> List<Int> { @items.map(item => item.id) }
+
 // The choice to fill a page ends when an item joins it or leaves it.
 fn Model.apply(edit self, change: Change) {
   before = copy @pages
   @carry_out(change)
   for edit page in @pages {
-    if not before.any(was => was.id == page.id and was.items == page.items) {
+    if not before.any(was => was.id == page.id and was.item_ids() == page.item_ids()) {
       page.should_fill = false
     }
   }
@@ -81,6 +84,11 @@ fn Model.carry_out(edit self, change: Change) {
       if @pages[page].items[index].content is :picture(_) { fail Refusal.is_gone }
       if @pages[page].items[index].content != :caption(was) { fail Refusal.is_stale }
       @pages[page].items[index].content = :caption(now)
+    }
+    :move_crop(id, to) => {
+      (page, index) = @find(id)
+      :picture(_) = @pages[page].items[index].content else fail Refusal.is_gone
+      @pages[page].items[index].position = to
     }
     :remove_item(id) => for edit page in @pages { page.items.retain(item => item.id != id) }
     :arrange(id, layout) => {
@@ -157,6 +165,7 @@ type Move =
   | move
   | swap
   | rewrite
+  | move_crop
   | take_off
   | pick
   | replan
@@ -208,6 +217,11 @@ fn change_for(seen: Album, move: Move, first: u8, second: u8) -> Change? {
     :move => :move_item(try item_id, to)
     :swap => :swap_items(try item_id, try one_of(items, second)?.id)
     :rewrite => rewrite(try one_of(items, first), caption)
+    :move_crop => {
+      across = if second % 3 == 0 { none } else { some(second % 101) }
+      down = if second % 4 == 0 { none } else { some(first % 101) }
+      :move_crop(try item_id, CropPosition { across, down })
+    }
     :take_off => :remove_item(try item_id)
     :pick => :arrange(page.id, try one_of(planner.offers(seen.brief(page.layout.items)), first))
     :replan => :replan(page.id)
@@ -229,8 +243,8 @@ fn change_for(seen: Album, move: Move, first: u8, second: u8) -> Change? {
   }
 }
 
-// It has a page that's arranged by hand, a caption, a repeat that fills its page, an unused
-// picture and an empty page.
+// It has a page that's arranged by hand, a caption, a repeat that fills its page, two moved
+// crops, an unused picture and an empty page.
 fn opening_album() -> Album {
   var album = Album()
   steps: List<Change> = [
@@ -240,6 +254,8 @@ fn opening_album() -> Album {
     :swap_items(3, 4),
     :add_item(:picture(1), :new_page),
     :fill_page(6, true),
+    :move_crop(4, CropPosition { across: 0, down: 80 }),
+    :move_crop(6, CropPosition { down: 15 }),
     :add_pictures([photo(200)]),
     :add_page,
   ]

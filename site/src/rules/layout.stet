@@ -1,5 +1,6 @@
 // What's on one page, and how the page is divided among it.
 import json { Json }
+import ./crop_position { CropPosition }
 import ./division { Cut, Seam, Share, whole }
 import ./rect { Rect }
 import ./setup { Setup }
@@ -11,8 +12,8 @@ pub type CaptionStyle = title | note
 pub data Caption { text: Text, style: CaptionStyle = :note }
 pub type Content = picture(id: Int) | caption(Caption)
 
-// A picture that's used twice is two items, each with its own id.
-pub data Item { key id: Int, content: Content }
+// A picture that's used twice is two items, each with its own id and its own crop.
+pub data Item { key id: Int, content: Content, position: CropPosition = CropPosition {} }
 
 // The items go in the division's cells, in order. The cells make a block in the middle of the page,
 // which takes `width` and `height` of the printable area.

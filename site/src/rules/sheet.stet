@@ -169,9 +169,9 @@ fn filled_sheet(album: Album, page: Page, number: Int) -> Sheet {
   picture = album.picture(id) else panic("a placed picture is always listed")
   (cell, safe_area) = (setup.with_bleed(), setup.safe_area(number))
   var sheet = Sheet { id: page.id, number, size: setup.size(), side: setup.side(number), slots: [] }
-  placement = place_safely(picture, cell, safe_area) catch hindrance {
+  placement = place_safely(picture, cell, safe_area, position: item.position) catch hindrance {
     inside = setup.printable(number)
-    print = Print { ..flagged(album, place(picture, inside)), hindrance }
+    print = Print { ..flagged(album, place(picture, inside).moved_to(item.position)), hindrance }
     sheet.slots.push(Slot {
       id: item.id,
       label: label(number, 0),
@@ -195,7 +195,7 @@ fn fill(album: Album, item: Item, cell: Rect) -> Filling {
     :caption(caption) => :lettering(Wording(caption).letter(cell))
     :picture(id) => {
       picture = album.picture(id) else panic("a placed picture is always listed")
-      :print(flagged(album, place(picture, cell)))
+      :print(flagged(album, place(picture, cell).moved_to(item.position)))
     }
   }
 }
