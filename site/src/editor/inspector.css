@@ -14,6 +14,8 @@ dd { margin: 0; text-align: right; font-variant-numeric: tabular-nums; }
     position: fixed;
     z-index: 5;
     inset: auto 0 0;
+    max-height: 50svh;
+    overflow: auto;
     padding: 12px 16px 16px;
     border-radius: 14px 14px 0 0;
     background: var(--background);

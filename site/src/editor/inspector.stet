@@ -8,6 +8,8 @@ import ../rules/placement { Placement }
 import ../rules/rect { in_mm }
 import ../rules/sheet { Slot }
 import ../session
+import ./crop_sliders { CropSliders }
+import ./seams
 
 pub view Inspector(slot: Slot) {
   <section class="inspector" aria-label="Selected item">
@@ -27,6 +29,7 @@ pub view Inspector(slot: Slot) {
     if slot.filling is :print(print) {
       <Facts placed={print.placement}/>
       <FillSwitch item_id={slot.id}/>
+      <CropSliders key={slot.id} item_id={slot.id} sheet={seams.shown_sheet}/>
     }
     <div class="actions">
       <button class="small" on.click={dialogs.open_item(slot.id)}>

@@ -8,6 +8,7 @@ import ../rules/layout { Layout }
 import ../rules/planner { least_share, nudged }
 import ../rules/sheet { sheet }
 import ../session
+import ./crop_sliders
 
 // The layout while a divider is held. It only joins the album, as one step, when that's let go.
 var draft: Layout? = none
@@ -18,8 +19,11 @@ live layout = if @draft is some(draft) and draft.items == session.page.layout.it
   session.page.layout
 }
 
-pub live shown_sheet =
-  sheet(session.album, Page { ..session.page, layout: @layout }, session.page_index + 1)
+pub live shown_sheet = sheet(
+  session.album,
+  Page { ..session.page, layout: crop_sliders.with_draft(@layout) },
+  session.page_index + 1,
+)
 
 fn move_cut(index: Int, pixels: Int) {
   var moved = session.page.layout

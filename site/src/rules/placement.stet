@@ -1,5 +1,5 @@
 // How one picture is cropped and scaled to fit one cell of a page.
-import ./crop_position { CropPosition }
+import ./crop_position { CropPosition, Direction, Step }
 import ./division { is_shifted }
 import ./picture { Picture, Pixels }
 import ./rect { Length, Rect, inch }
@@ -117,9 +117,25 @@ pub fn Placement.moved_to(self, position: CropPosition) -> Placement {
 
 // The crop's left and top at a position, if no marked area were in the way.
 fn Placement.asked_start(self, position: CropPosition) -> (Int, Int) {
-  x = position.across.map(step => (@picture.width - @crop.width) * step / 100)
-  y = position.down.map(step => (@picture.height - @crop.height) * step / 100)
+  x = position.across.map(step => @cropped_away(:across) * step / 100)
+  y = position.down.map(step => @cropped_away(:down) * step / 100)
   (x else @crop.x, y else @crop.y)
+}
+
+// Whether the marked area has kept the crop from where it was asked to be.
+pub fn Placement.stops_short_of(self, position: CropPosition) -> Bool {
+  @asked_start(position) != (@crop.x, @crop.y)
+}
+
+// In pixels, from both sides together.
+pub fn Placement.cropped_away(self, direction: Direction) -> Length {
+  if direction == :across { @picture.width - @crop.width } else { @picture.height - @crop.height }
+}
+
+// Where an automatic slider rests. That's in the middle if nothing is cropped away.
+pub fn Placement.nearest_step(self, direction: Direction) -> Step {
+  (start, spare) = (if direction == :across { @crop.x } else { @crop.y }, @cropped_away(direction))
+  if spare == 0 { 50 } else { (100 * start + spare / 2) / spare }
 }
 
 // Why a picture can't fill its page.

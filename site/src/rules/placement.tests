@@ -139,3 +139,9 @@ test "any crop, in any cell, moves to the nearest start that keeps its mark" (
   expect nearest_start(across, picture.width, placed.crop.width, (mark.x, mark.width)) == crop.x
   expect nearest_start(down, picture.height, placed.crop.height, (mark.y, mark.height)) == crop.y
 }
+
+test "an automatic slider rests at the step that's nearest to the crop" {
+  (mark_left, step) = each((0, 0), (1003, 0), (1005, 1), (1203, 20), (1205, 21), (2999, 100))
+  placed = place(landscape(mark: Rect { x: mark_left, y: 0, width: 1, height: 1 }), square)
+  expect placed.nearest_step(:across) == step and placed.nearest_step(:down) == 50
+}
