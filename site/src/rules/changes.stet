@@ -1,7 +1,7 @@
 // Everything that can be done to an album.
 import ./album { Album, Page, Settings, tells_pictures_apart }
 import ./crop_position { CropPosition }
-import ./layout { Caption, Content, Item, Layout }
+import ./layout { Caption, Content, Item, Layout, differ_only_in_positions }
 import ./picture { Picture }
 import ./planner
 import ./setup { Setup }
@@ -60,11 +60,17 @@ pub fn changed(before: Album, change: Change) -> Album fails Refusal {
     change is :set_up(was, _) and was.title == before.title and was.setup == before.setup
   }
 
-  // An item that's moved lands on a page.
-  claim if succeeds and change is :move_item(id, _) { has_item(result, id) }
+  // An item that's moved lands on a page, with its crop's position.
+  claim if succeeds and change is :move_item(id, _) { has_item(before, result, id) }
 
-  // A page is only set to be filled by someone who chose that, and never by the planner.
-  claim if succeeds and change is not :fill_page(_, true) { fills_no_more(before, result) }
+  // Moving a crop sets its item's position, and changes nothing else.
+  claim if succeeds and change is :move_crop(id, to) { moves_only_crop(before, result, id, to) }
+
+  // A page is only set to be filled by someone who chose that, and never by the planner. For a crop
+  // that's moved, the claim above says so.
+  claim if succeeds and change is not :fill_page(_, true) | :move_crop(_, _) {
+    fills_no_more(before, result)
+  }
 
   var album = copy before
   match change {
@@ -97,7 +103,7 @@ pub fn changed(before: Album, change: Change) -> Album fails Refusal {
 spec fn names_item(change: Change, page_id: Int, item: Item) -> Bool {
   match change {
     :remove_picture(picture) => item.content == :picture(picture.id)
-    :remove_item(id) | :move_item(id, _) => item.id == id
+    :remove_item(id) | :move_item(id, _) | :move_crop(id, _) => item.id == id
     :rewrite_caption(id, was, _) => item.id == id and item.content == :caption(was)
     :remove_page(id) => page_id == id
     else => false
@@ -135,10 +141,25 @@ spec fn keeps_choice(was: Page, now: Page) -> Bool {
   now.should_fill == (was.should_fill and now.layout.items == was.layout.items)
 }
 
-spec fn has_item(album: Album, id: Int) -> Bool {
-  any page in album.pages {
-    any item in page.layout.items { item.id == id }
+// The item with this id is on a page, just as it was.
+spec fn has_item(before: Album, after: Album, id: Int) -> Bool {
+  any page in after.pages {
+    any item in page.layout.items {
+      item.id == id and any was in before.pages { was.layout.items.has(item) }
+    }
   }
+}
+
+spec fn moves_only_crop(before: Album, after: Album, id: Int, to: CropPosition) -> Bool {
+  differ_only_in_layouts(after, before)
+    and (every index, now in after.pages {
+      was = before.pages[index]
+      (now.is_by_hand, now.should_fill) == (was.is_by_hand, was.should_fill)
+        and differ_only_in_positions(was.layout, now.layout)
+    })
+    and any page in after.pages {
+      any item in page.layout.items { item.id == id and item.position == to }
+    }
 }
 
 // Plans each page whose brief has changed, unless it was arranged by hand.

@@ -28,6 +28,14 @@ pub Layout is Json
 
 pub fn Layout.is_one_picture(self) -> Bool { @items.size == 1 and @items[0].content is :picture(_) }
 
+pub spec fn differ_only_in_positions(a: Layout, b: Layout) -> Bool {
+  (a.cuts, a.width, a.height) == (b.cuts, b.width, b.height)
+    and a.items.size == b.items.size
+    and every index, item in a.items {
+      item.id == b.items[index].id and item.content == b.items[index].content
+    }
+}
+
 pub fn Layout.block(self, setup: Setup, number: Int = 1) -> Rect {
   claim setup.printable(number).contains(result)
 

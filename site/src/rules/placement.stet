@@ -104,6 +104,9 @@ fn span_around(kept_start: Int, kept_length: Int, wanted: Int, total: Pixels) ->
 
 // Slides the crop to a position, or as near to it as keeps the marked area.
 pub fn Placement.moved_to(self, position: CropPosition) -> Placement {
+  claim is_moved_to(result, self, position)
+  claim if position == CropPosition {} { result == self }
+
   (x, y) = @asked_start(position)
   mark = @picture.mark else return Placement { ..self, crop: Rect { ..@crop, x, y } }
   crop = Rect {
@@ -113,6 +116,38 @@ pub fn Placement.moved_to(self, position: CropPosition) -> Placement {
   }
 
   Placement { ..self, crop }
+}
+
+// Only the crop's start differs from the usual one. Each way, no start that keeps the marked area
+// is nearer to the one that's asked for.
+pub spec fn is_moved_to(moved: Placement, usual: Placement, position: CropPosition) -> Bool {
+  (now, (asked_x, asked_y)) = (moved.crop, start_for(position, usual))
+  differ_only_in_start(moved, usual) and match usual.picture.mark {
+    none => (now.x, now.y) == (asked_x, asked_y)
+    some(mark) => is_nearest(now.x, asked_x, mark.x + mark.width - now.width, mark.x)
+      and is_nearest(now.y, asked_y, mark.y + mark.height - now.height, mark.y)
+  }
+}
+
+spec fn is_nearest(start: Int, asked: Int, least: Int, most: Int) -> Bool {
+  every other in least..=most { (start - asked).abs() <= (other - asked).abs() }
+}
+
+pub spec fn differ_only_in_start(a: Placement, b: Placement) -> Bool {
+  a.picture == b.picture
+    and a.frame == b.frame
+    and a.pitch == b.pitch
+    and (a.crop.width, a.crop.height) == (b.crop.width, b.crop.height)
+}
+
+// A step asks for that percentage of the pixels that are cropped away, rounded down. An automatic
+// direction asks for the usual start.
+spec fn start_for(position: CropPosition, usual: Placement) -> (Int, Int) {
+  Placement { picture, crop, .. } = usual
+  (
+    if position.across is some(step) { step * (picture.width - crop.width) / 100 } else { crop.x },
+    if position.down is some(step) { step * (picture.height - crop.height) / 100 } else { crop.y },
+  )
 }
 
 // The crop's left and top at a position, if no marked area were in the way.
@@ -134,6 +169,17 @@ pub fn Placement.cropped_away(self, direction: Direction) -> Length {
 
 // Where an automatic slider rests. That's in the middle if nothing is cropped away.
 pub fn Placement.nearest_step(self, direction: Direction) -> Step {
+  // It's within half a step of the crop.
+  claim if direction == :across and @crop.width < @picture.width {
+    (result * (@picture.width - @crop.width) - 100 * @crop.x).abs() * 2
+      <= @picture.width - @crop.width
+  }
+
+  claim if direction == :down and @crop.height < @picture.height {
+    (result * (@picture.height - @crop.height) - 100 * @crop.y).abs() * 2
+      <= @picture.height - @crop.height
+  }
+
   (start, spare) = (if direction == :across { @crop.x } else { @crop.y }, @cropped_away(direction))
   if spare == 0 { 50 } else { (100 * start + spare / 2) / spare }
 }
@@ -151,7 +197,7 @@ pub fn place_safely(
 ) -> Placement fails Hindrance {
   spec usual = place(picture, cell)
   claim succeeds == can_place_safely(picture, cell, safe)
-  claim if succeeds { is_slid_into(result, usual.moved_to(position), safe) }
+  claim if succeeds { is_slid_into(result, usual, position, safe) }
 
   placed = place(picture, cell).moved_to(position)
   mark = picture.mark else return placed
@@ -254,22 +300,23 @@ pub spec fn can_place_safely(picture: Picture, cell: Rect, safe: Rect) -> Bool {
   }
 }
 
-// Only the crop's start differs from the usual one, and no safe start is nearer on either axis.
-pub spec fn is_slid_into(slid: Placement, usual: Placement, safe: Rect) -> Bool {
-  (start, now) = (usual.crop, slid.crop)
-  slid.picture == usual.picture
-    and slid.frame == usual.frame
-    and slid.pitch == usual.pitch
-    and (now.width, now.height) == (start.width, start.height)
-    and is_safe_from(now.x, now.y, usual, safe)
-    and every x: Int {
-      every y: Int {
-        if is_safe_from(x, y, usual, safe) {
-          (now.x - start.x).abs() <= (x - start.x).abs()
-            and (now.y - start.y).abs() <= (y - start.y).abs()
-        }
+// Only the crop's start differs from the usual one. On either axis, no safe start is nearer to the
+// one that's asked for.
+pub spec fn is_slid_into(
+  slid: Placement,
+  usual: Placement,
+  position: CropPosition,
+  safe: Rect,
+) -> Bool {
+  (now, (asked_x, asked_y)) = (slid.crop, start_for(position, usual))
+  differ_only_in_start(slid, usual) and is_safe_from(now.x, now.y, usual, safe) and every x: Int {
+    every y: Int {
+      if is_safe_from(x, y, usual, safe) {
+        (now.x - asked_x).abs() <= (x - asked_x).abs()
+          and (now.y - asked_y).abs() <= (y - asked_y).abs()
       }
     }
+  }
 }
 
 // Pixels to the inch. It's rounded down, so that a coarse print never shows a passing figure.

@@ -2,9 +2,12 @@
 // made from these.
 import ./album { Album, Page }
 import ./division { comes_before }
-import ./layout { Item }
+import ./layout { Item, differ_only_in_positions }
 import ./lettering { Lettering, Wording }
-import ./placement { Hindrance, Placement, can_place_safely, is_slid_into, place, place_safely }
+import ./placement {
+  Hindrance, Placement, can_place_safely, differ_only_in_start, is_moved_to, is_slid_into, place,
+  place_safely,
+}
 import ./rect { Length, Rect, inch, millimeter }
 import ./setup { PageSize, Setup, Side, borders, is_inside_margins }
 
@@ -56,6 +59,7 @@ pub fn sheets(album: Album) -> List<Sheet> {
   claim every sheet in result { is_tidy(sheet, album.setup) }
   claim every sheet in result { keeps_marks_safe(sheet, album.setup) }
   claim every index, page in album.pages { fills_as_chosen(result[index], page, album.setup) }
+  claim every index, page in album.pages { crops_as_set(result[index], page) }
   claim every sheet in result {
     covers_its_cell(sheet) and is_on_its_side(sheet, album.setup)
   }
@@ -98,6 +102,12 @@ spec fn is_safe(mark: Rect, placed: Placement, setup: Setup, number: Int) -> Boo
     and border[3] + (crop.y + crop.height - mark.y - mark.height) * pitch >= 5_000_000
 }
 
+// Wherever its crop is, a print that's inside the margins has its mark there too.
+proof fn margins_keep_mark_safe(placed: Placement, cell: Rect, setup: Setup, number: Int) {
+  require cell.contains(placed.frame) and is_inside_margins(cell, setup, number)
+  claim if placed.picture.mark is some(mark) { is_safe(mark, placed, setup, number) }
+}
+
 // A picture fills its page just when it's set to, and can. If it's set to and can't, it has a
 // hindrance, and all the space inside the margins.
 spec fn fills_as_chosen(sheet: Sheet, page: Page, setup: Setup) -> Bool {
@@ -114,12 +124,31 @@ spec fn fills_as_chosen(sheet: Sheet, page: Page, setup: Setup) -> Bool {
     sheet.full_page == FullPage { bleed: setup.bleed_mm * 1_000_000, safe_area }
       and print.hindrance is none
       and slot.cell == setup.with_bleed()
-      and is_slid_into(print.placement, place(picture, slot.cell), safe_area)
+      and is_slid_into(
+        print.placement,
+        place(picture, slot.cell),
+        page.layout.items[0].position,
+        safe_area,
+      )
   } else {
     sheet.full_page is none
       and print.hindrance is not none
       and slot.cell == setup.printable(sheet.number)
-      and print.placement == place(picture, slot.cell)
+  }
+}
+
+// Unless it fills its page, a print is the usual one for its cell, with the crop where its own item
+// has it.
+spec fn crops_as_set(sheet: Sheet, page: Page) -> Bool {
+  sheet.full_page is not none or every index, slot in sheet.slots {
+    if slot.filling is :print(print) {
+      index < page.layout.items.size
+        and is_moved_to(
+          print.placement,
+          place(print.placement.picture, slot.cell),
+          page.layout.items[index].position,
+        )
+    }
   }
 }
 
@@ -150,6 +179,7 @@ pub fn sheet(album: Album, page: Page, number: Int) -> Sheet {
   claim is_tidy(result, album.setup)
   claim keeps_marks_safe(result, album.setup)
   claim fills_as_chosen(result, page, album.setup)
+  claim crops_as_set(result, page)
   claim covers_its_cell(result)
   claim is_labeled(result, number) and is_on_its_side(result, album.setup)
 
@@ -160,7 +190,39 @@ pub fn sheet(album: Album, page: Page, number: Int) -> Sheet {
     Slot { id: item.id, label: label(number, index), cell, filling: fill(album, item, cell) }
   })
 
+  prove every slot in slots {
+    if slot.filling is :print(print) and print.placement.picture.mark is some(mark) {
+      is_safe(mark, print.placement, album.setup, number)
+    }
+  } by {
+    if slot.filling is :print(print) {
+      margins_keep_mark_safe(print.placement, slot.cell, album.setup, number)
+    }
+  }
+
   Sheet { id: page.id, number, size: album.setup.size(), side: album.setup.side(number), slots }
+}
+
+// Wherever a page's crops are moved, all that changes on its sheet is which pixels they show.
+pub proof fn only_pixels_move(album: Album, page: Page, moved: Page, number: Int) {
+  require moved.id == page.id and moved.should_fill == page.should_fill
+  require differ_only_in_positions(page.layout, moved.layout)
+  claim if sheet(album, page, number) returns was and sheet(album, moved, number) returns now {
+    differ_only_in_pixels(was, now)
+  }
+}
+
+spec fn differ_only_in_pixels(was: Sheet, now: Sheet) -> Bool {
+  now == Sheet { ..was, slots: now.slots }
+    and now.slots.size == was.slots.size
+    and every index, slot in was.slots {
+      other = now.slots[index]
+      other == Slot { ..slot, filling: other.filling } and match (slot.filling, other.filling) {
+        (:print(a), :print(b)) => b == Print { ..a, placement: b.placement }
+          and differ_only_in_start(a.placement, b.placement)
+        else => other.filling == slot.filling
+      }
+    }
 }
 
 fn filled_sheet(album: Album, page: Page, number: Int) -> Sheet {
