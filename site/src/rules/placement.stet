@@ -61,10 +61,17 @@ pub fn place(picture: Picture, cell: Rect) -> Placement {
   Placement { picture, crop, frame: cell.centered(crop.width * pitch, crop.height * pitch), pitch }
 }
 
-// A cell that's moved keeps its crop, and its print moves with it.
-pub proof fn print_moves_with_cell(picture: Picture, cell: Rect, moved: Rect) {
+// A cell that's moved keeps its crop, whatever its position, and its print moves with it.
+pub proof fn print_moves_with_cell(
+  picture: Picture,
+  cell: Rect,
+  moved: Rect,
+  position: CropPosition,
+) {
   require is_shifted(cell, moved, moved.x - cell.x)
   claim place(picture, moved).crop == place(picture, cell).crop
+  claim place(picture, moved).moved_to(position).crop
+    == place(picture, cell).moved_to(position).crop
   claim is_shifted(place(picture, cell).frame, place(picture, moved).frame, moved.x - cell.x)
 }
 
