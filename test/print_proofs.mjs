@@ -1,12 +1,7 @@
 #!/usr/bin/env node
 // Prints proofs to PDF in Chromium, since a page test can't split a printout into sheets.
 import assert from "node:assert/strict";
-import { spawn } from "node:child_process";
-import { once } from "node:events";
-import fs from "node:fs";
-import http from "node:http";
-import os from "node:os";
-import path from "node:path";
+import { openAlbumOf, run, send, use, withChromium } from "./chromium.mjs";
 
 const papers = {
   small_square: [210, 210],
@@ -36,78 +31,10 @@ const albums = [
 ];
 
 const pixelsPerMm = 96 / 25.4;
-const contentTypes = { ".html": "text/html", ".js": "text/javascript", ".css": "text/css" };
 
-const server = http.createServer((request, response) => {
-  const file = path.join(process.env.SITE, request.url === "/" ? "index.html" : request.url);
-  if (!fs.existsSync(file)) return response.writeHead(404).end();
-  response.setHeader("content-type", contentTypes[path.extname(file)] ?? "text/plain");
-  response.end(fs.readFileSync(file));
-});
-await once(server.listen(0, "127.0.0.1"), "listening");
-
-const profile = fs.mkdtempSync(path.join(os.tmpdir(), "proofs-"));
-const chromium = spawn(
-  process.env.CHROME_PATH || process.env.CHROME || "chromium",
-  [
-    "--headless",
-    "--no-sandbox",
-    "--disable-background-networking",
-    "--remote-debugging-pipe",
-    `--user-data-dir=${profile}`,
-  ],
-  { stdio: ["ignore", "ignore", "ignore", "pipe", "pipe"], timeout: 300_000 },
-);
-
-// The DevTools protocol is JSON, with a zero byte after each message.
-const waiting = [];
-let unread = "", sessionId;
-chromium.stdio[4].setEncoding("utf8").on("data", text => {
-  const messages = (unread + text).split("\0");
-  unread = messages.pop();
-  for (const reply of messages.map(message => JSON.parse(message))) waiting[reply.id]?.(reply);
-});
-
-async function send(method, params) {
-  chromium.stdio[3].write(JSON.stringify({ id: waiting.length, method, params, sessionId }) + "\0");
-  const { result, error } = await new Promise(resolve => waiting.push(resolve));
-  assert.equal(error ?? result.exceptionDetails, undefined);
-  return result;
-}
-
-// Runs a function in the page.
-async function run(code, ...args) {
-  const expression = `(${code})(...${JSON.stringify(args)})`;
-  const options = { expression, awaitPromise: true, returnByValue: true };
-  return (await send("Runtime.evaluate", options)).result.value;
-}
-
-// Waits for a control, and enters the text in it, or clicks it if there's none.
-const use = (selector, text) => run(async (selector, text) => {
-  const nextFrame = () => new Promise(requestAnimationFrame);
-  while (!document.querySelector(selector)) await nextFrame();
-  const control = document.querySelector(selector);
-  if (text === null) {
-    control.click();
-  } else {
-    control.value = text;
-    for (const name of ["input", "change"]) {
-      control.dispatchEvent(new Event(name, { bubbles: true }));
-    }
-  }
-  await nextFrame();
-}, selector, text);
-
-// Opens a fresh browser, and makes an album whose only page has a picture for each name.
+// Makes an album whose only page has a picture for each name.
 async function openPageOf(names) {
-  sessionId = undefined;
-  const context = await send("Target.createBrowserContext");
-  const target = await send("Target.createTarget", { url: "about:blank", ...context });
-  ({ sessionId } = await send("Target.attachToTarget", { ...target, flatten: true }));
-  await send("Page.navigate", { url: `http://127.0.0.1:${server.address().port}/` });
-  await use("button:has(+ #setup)");  // New album.
-  await use("dialog textarea", names.map(name => `${name} 100000 x 100000`).join("\n"));
-  await use("dialog .primary:enabled");
+  await openAlbumOf(names.map(name => `${name} 100000 x 100000`));
   for (const name of names) await use(`[aria-label="Put ${name} on this page"]`);
   await use("[role=tab]:nth-child(2)");
 }
@@ -175,16 +102,11 @@ async function fillThePage() {
   assert.ok(await run(() => document.querySelector(".bleeds") !== null));
 }
 
-try {
+await withChromium(["--headless"], async () => {
   for (const names of albums) {
     await openPageOf(names);
     if (names === filling) await fillThePage();
     for (const paper in papers) await checkProof(names, papers[paper], paper);
     for (const size of customSizes) await checkProof(names, size);
   }
-} finally {
-  server.close();
-  chromium.kill();
-  await once(chromium, "close");
-  await fs.promises.rm(profile, { recursive: true, maxRetries: 10 });
-}
+});
