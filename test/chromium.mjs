@@ -20,9 +20,11 @@ const waiting = [];
 let chromium, sessionId;
 
 // Does the steps in a Chromium of their own.
-export async function withChromium(flags, steps) {
+export async function withChromium({ flags, preferences = {} }, steps) {
   await once(server.listen(0, "127.0.0.1"), "listening");
   const profile = fs.mkdtempSync(path.join(os.tmpdir(), "album-"));
+  fs.mkdirSync(path.join(profile, "Default"));
+  fs.writeFileSync(path.join(profile, "Default", "Preferences"), JSON.stringify(preferences));
   chromium = spawn(
     process.env.CHROME_PATH || process.env.CHROME || "chromium",
     [

@@ -102,7 +102,7 @@ async function fillThePage() {
   assert.ok(await run(() => document.querySelector(".bleeds") !== null));
 }
 
-await withChromium(["--headless"], async () => {
+await withChromium({ flags: ["--headless"] }, async () => {
   for (const names of albums) {
     await openPageOf(names);
     if (names === filling) await fillThePage();
