@@ -1,6 +1,6 @@
 #!/usr/bin/env node
-// Presses the crop list's own Print button, and reads the PDF that's saved. A printout that's asked
-// for from outside the page, as by DevTools or a page test, can have rows that this one lacks.
+// Presses the page's own Print buttons, and reads the PDF that's saved. A printout that's asked for
+// from outside the page, as by DevTools or a page test, can have rows that this one lacks.
 import assert from "node:assert/strict";
 import fs from "node:fs";
 import os from "node:os";
@@ -23,6 +23,14 @@ const preferences = {
   savefile: { default_directory: folder },
 };
 
+// The number of rows, the window's size, and the columns whose headings are clicked.
+const lists = [
+  [1, 1400, 900, []],
+  [90, 390, 700, []],
+  [120, 1100, 600, [7]],
+  [200, 1920, 1080, [2, 2]],
+];
+
 // Returns the pictures' names, in the order that they were listed.
 async function openCropList(count, width, height) {
   const names = Array.from({ length: count }, (_, index) => `IMG_${1000 + index}.JPG`);
@@ -30,8 +38,14 @@ async function openCropList(count, width, height) {
   const device = { width, height, deviceScaleFactor: 1, mobile: false };
   await send("Emulation.setDeviceMetricsOverride", device);
   await use(".tray footer button");  // Make pages.
-  await use("[role=tab]:nth-child(3)");
+  await reopenCropList();
   return names;
+}
+
+async function reopenCropList(sortingClicks = []) {
+  await use("[role=tab]:nth-child(1)");
+  await use("[role=tab]:nth-child(3)");
+  for (const column of sortingClicks) await use(`th:nth-child(${column}) button`);
 }
 
 // From 0 at the list's top to 1 at its end.
@@ -39,8 +53,19 @@ const scrollTo = share => run(async share => {
   for (const box of [document.documentElement, document.querySelector("main")]) {
     box.scrollTop = share * box.scrollHeight;
   }
-  await new Promise(resolve => setTimeout(resolve, 200));
+  for (let frame = 0; frame < 3; frame++) await new Promise(requestAnimationFrame);
 }, share);
+
+// The names that someone sees who scrolls through the whole list, in order.
+async function shownNames(count) {
+  const names = new Set();
+  for (let row = 0; row <= count; row += 3) {
+    await scrollTo(row / count);
+    const drawn = await run(() => [...document.querySelectorAll("td.name")].map(td => td.innerText));
+    for (const cell of drawn) names.add(cell.match(/IMG_\d+\.JPG/)[0]);
+  }
+  return [...names];
+}
 
 async function savedPdf() {
   for (let tries = 0; tries < 600; tries++) {
@@ -72,6 +97,23 @@ try {
     for (const share of [0, 1, 1]) {
       await scrollTo(share);
       assert.deepEqual((await printedNames()).sort(), names);
+    }
+
+    // Whatever the list's length, order and scrolling, and the window's size, it prints as shown.
+    for (const [count, width, height, sortingClicks] of lists) {
+      console.log(`Printing ${count} rows from a window of ${width} x ${height}`);
+      const listed = await openCropList(count, width, height);
+      await reopenCropList(sortingClicks);
+      const shown = await shownNames(count);
+      assert.deepEqual(shown.toSorted(), listed);
+      for (const share of [0, 0.5, 1]) {
+        await reopenCropList(sortingClicks);
+        await scrollTo(share);
+        assert.deepEqual(await printedNames(), shown);
+      }
+
+      await use("[role=tab]:nth-child(2)");  // The proofs' keys have every print too.
+      assert.deepEqual((await printedNames()).sort(), listed);
     }
   });
 } finally {
