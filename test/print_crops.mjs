@@ -12,7 +12,12 @@ import { sheetTexts } from "./pdf_text.mjs";
 const folder = fs.mkdtempSync(path.join(os.tmpdir(), "printouts-"));
 
 // With --headless, Chromium ignores the button. With these, it saves a PDF and asks nothing.
-const flags = ["--kiosk-printing", "--ozone-platform=headless", "--no-first-run"];
+const flags = [
+  "--kiosk-printing",
+  "--ozone-platform=headless",
+  "--ozone-override-screen-size=1920,1200",  // Otherwise it draws only a frame a second.
+  "--no-first-run",
+];
 const appState = JSON.stringify({
   version: 2,
   recentDestinations: [{ id: "Save as PDF", origin: "local", account: "" }],

@@ -26,9 +26,26 @@ pub view CropList() {
   ]
   live table = data_table.table(@rows, row => row.label, @columns, is_paged: false)
 
+  // The table is quick since it only draws the rows in view, but a printout needs them all.
+  var draws_every_row = false
+
+  action print() {
+    skip if running
+
+    @draws_every_row = true
+    await next_draw()
+    Window.print()
+  }
+
+  // For the browser's own Print, the table would stop at 10,000 rows.
+  task notice_printing {
+    await Window.wait_for(["beforeprint"])
+    @draws_every_row = true
+  }
+
   <div class="output">
     <Summary title="Crop list">
-      <button on.click={Window.print()}><Icon name={icons.printer}/>"Print"</button>
+      <button on.click={print()}><Icon name={icons.printer}/>"Print"</button>
       <button
         class="primary"
         disabled={@rows.is_empty()}
@@ -43,7 +60,19 @@ pub view CropList() {
       label="Crops"
       empty="Put a picture on a page, and its crop will be listed here."
     >
-      view cell(row, field) { <Cell row={row} field={field}/> }
+      view body() {
+        if @draws_every_row {
+          for index, row in @table.page key row.id {
+            <data_table.TableRow table={@table} index={index} row={row} cell={Cell}/>
+          }
+        } else {
+          <data_table.Rows table={@table}>
+            view row(index, row) {
+              <data_table.TableRow table={@table} index={index} row={row} cell={Cell}/>
+            }
+          </data_table.Rows>
+        }
+      }
     </data_table.Table>
     <p class="muted legend">
       "Positions are across and then down, from the top left corner of the upright picture or of the "
