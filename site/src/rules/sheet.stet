@@ -327,6 +327,15 @@ pub fn Slot.extent(self) -> Rect {
 
 // The average share of a picture that's cropped away.
 pub fn Sheet.loss(self) -> F64 {
+  // No picture loses more than this says, and unless it says nothing, one loses just that.
+  claim every slot in @slots {
+    if slot.filling is :print(print) { not (print.placement.loss() > result) }
+  }
+
+  claim result == 0.0 or any slot in @slots {
+    slot.filling is :print(print) and print.placement.loss() == result
+  }
+
   var losses = List<F64>()
   for slot in @slots {
     if slot.filling is :print(print) { losses.push(print.placement.loss()) }
