@@ -6,7 +6,7 @@ with test_tabs
 test "a chosen arrangement crops around the marked area, and is kept until it's given back" {
   tab = open_simple_album()
   put(tab, ["Bay"])
-  expect tab.texts(css(".offer small")) == ["<1% cropped", "50% cropped"]
+  expect tab.texts(css(".offer small")) == ["Worst crop: <1%", "Worst crop: 50%"]
   expect tab.texts(css(".offer .flag")) == ["1 coarse"]
   tab.click(css(".offer:nth-child(2)"))
   tab.click("Favorite: Bay")
@@ -14,7 +14,7 @@ test "a chosen arrangement crops around the marked area, and is kept until it's 
   tab.click("1A: Bay")
   expect tab.texts(css(".inspector dd")) == ["200.0 × 200.0 mm", "254 dpi", "2000 × 2000", "50%"]
   tab.click("Let the planner choose")
-  expect tab.texts(css(".offer[aria-pressed=true] small")) == ["<1% cropped"]
+  expect tab.texts(css(".offer[aria-pressed=true] small")) == ["Worst crop: <1%"]
 }
 
 test "coarse and repeated pictures are flagged on the page, in the strip and in the list" {

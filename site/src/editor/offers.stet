@@ -49,7 +49,7 @@ view Offer(layout: Layout, number: Int) {
   >
     <span class="sr-only">"Arrangement {number}: "</span>
     <SheetDrawing sheet={@preview}/>
-    <small>"{percent(@preview.loss())} cropped"</small>
+    <small>"Worst crop: {percent(@preview.worst_loss())}"</small>
     if @coarse > 0 { <span class="flag">"{@coarse} coarse"</span> }
   </button>
 }

@@ -47,7 +47,7 @@ test "on paper that isn't square, the controls lie over the drawing and move wit
   put(tab, ["Bay", "Bay", "Bay"])
 
   // Each cell is 200 mm by a third of 287, where a whole picture would need 100.
-  expect tab.texts(css(".offer[aria-pressed=true] small")) == ["4% cropped"]
+  expect tab.texts(css(".offer[aria-pressed=true] small")) == ["Worst crop: 4%"]
   paper = tab.bounding_box(css("#paper"))
   scale = paper.width / 210.0
   middle = tab.bounding_box("1B: Bay")

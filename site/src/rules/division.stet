@@ -43,7 +43,7 @@ fn Cut.split(self, area: Rect, gap: Length) -> (Rect, Rect) {
 }
 
 // Where the cuts of the second part begin.
-fn second_part(cuts: [Cut]) -> Int { min(Int(cuts[0].inner_cuts) + 1, cuts.size) }
+pub fn second_part(cuts: [Cut]) -> Int { min(Int(cuts[0].inner_cuts) + 1, cuts.size) }
 
 // One rectangle is wholly to the left of the other, or wholly above it.
 pub spec fn comes_before(a: Rect, b: Rect) -> Bool { a.x + a.width <= b.x or a.y + a.height <= b.y }

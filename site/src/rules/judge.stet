@@ -4,6 +4,7 @@ import ./picture { Picture }
 import ./placement { place }
 import ./rect { Rect, in_mm, millimeter }
 import ./setup { Setup }
+import ./sheet { least_print_side }
 
 // A favorite should get this many times the room of another picture.
 const favorite_weight = 2.6
@@ -15,6 +16,9 @@ const plain_lead = 1.2
 pub const unacceptable = 20.0
 
 const shortest_side = 12 * millimeter
+
+// The most that a light crop takes from its picture.
+const light_loss = 0.1
 
 // An item of a page, with all that's needed to judge its cell.
 pub type Piece = picture(Picture) | caption(Wording)
@@ -120,6 +124,18 @@ pub fn all_sharp(pieces: [Piece], cells: [Rect], setup: Setup) -> Bool {
     if piece is :picture(picture) and place(picture, cells[index]).is_below(setup.dpi) {
       return false
     }
+  }
+
+  true
+}
+
+// Whether every picture is cropped lightly, and prints large enough not to be flagged.
+pub fn all_crop_lightly(pieces: [Piece], cells: [Rect]) -> Bool {
+  for index, piece in pieces {
+    :picture(picture) = piece else continue
+    placed = place(picture, cells[index])
+    if placed.loss() > light_loss { return false }
+    if min(placed.frame.width, placed.frame.height) < least_print_side { return false }
   }
 
   true

@@ -5,6 +5,7 @@ import ./layout { Item, Layout, max_items }
 import ./rect { Rect, millimeter }
 import ./search
 import ./setup { Setup }
+import ./uncropped
 
 const max_offers = 6
 const sketches_to_tune = 12
@@ -44,12 +45,13 @@ fn best_layouts(brief: Brief) -> List<Layout> {
   claim not result.is_empty()
 
   setup = brief.setup
+  sketched = search.sketches(brief.pieces, setup, sketches_to_tune).map(sketch => {
+    Layout { items: sketch.order.map(index => brief.items[index]), cuts: sketch.cuts }
+  })
+
   var trials = List<Trial>()
-  for sketch in search.sketches(brief.pieces, setup, sketches_to_tune) {
-    rough = Trial(
-      Layout { items: sketch.order.map(index => brief.items[index]), cuts: sketch.cuts },
-      brief,
-    )
+  for layout in sketched {
+    rough = Trial(layout, brief)
     cuts = cut_dials(rough.layout)
     filled = rough.tuned(cuts, setup)
     roomy = filled.tuned([Dial.width, Dial.height, Dial.size] + cuts, setup)
@@ -63,6 +65,15 @@ fn best_layouts(brief: Brief) -> List<Layout> {
   if sharp_alternative(chosen, setup) is some(sharp) {
     chosen.truncate(max_offers - 1)
     chosen.push(sharp)
+  }
+
+  if light_alternative(chosen, sketched, brief) is some(light) {
+    // The last offer makes room, unless it's sharp, since it may be the only one that is.
+    if chosen.size == max_offers {
+      _ = chosen.remove(max_offers - if chosen[max_offers - 1].is_sharp(setup) { 2 } else { 1 })
+    }
+
+    chosen.push(light)
   }
 
   chosen.map(trial => trial.layout)
@@ -82,6 +93,33 @@ fn Trial.fits(self, setup: Setup) -> Bool { judge.all_fit(@pieces, @layout.cells
 
 fn Trial.is_sharp(self, setup: Setup) -> Bool {
   judge.all_sharp(@pieces, @layout.cells(setup), setup)
+}
+
+fn Trial.crops_lightly(self, setup: Setup) -> Bool {
+  judge.all_crop_lightly(@pieces, @layout.cells(setup))
+}
+
+// If each of them takes a lot from some picture, the best arrangement that crops next to nothing.
+// That's only for a page of ordinary pictures, since it leaves no say in who gets how much room.
+fn light_alternative(chosen: [Trial], sketched: [Layout], brief: Brief) -> Trial? {
+  setup = brief.setup
+  if ordinary_aspects(brief.pieces).size < brief.pieces.size { return none }
+  if chosen.any(trial => trial.crops_lightly(setup)) { return none }
+  grids = uncropped.grids(brief.items.size).map(cuts => Layout { items: brief.items, cuts })
+  trials = (sketched + grids).map(layout => {
+    Trial(uncropped.fitted(layout, ordinary_aspects(Trial(layout, brief).pieces), setup), brief)
+  })
+
+  trials.filter(trial => trial.crops_lightly(setup)).min_by(trial => trial.cost)
+}
+
+// The shape of each picture that's from 1:2 to 2:1, and isn't a favorite.
+fn ordinary_aspects(pieces: [Piece]) -> List<F64> {
+  pieces.filter_map(piece => {
+    :picture(picture) = piece else return none
+    if picture.is_favorite or not (0.5 <= picture.aspect() <= 2.0) { return none }
+    picture.aspect()
+  })
 }
 
 // If they're all coarse, the best one that can be made sharp.

@@ -12,7 +12,7 @@ import ./rect { Length, Rect, inch, millimeter }
 import ./setup { PageSize, Setup, Side, borders, is_inside_margins }
 
 // Moving cuts by hand can squeeze a print below this, where it would vanish unnoticed.
-const least_print_side = 3 * millimeter
+pub const least_print_side = 3 * millimeter
 
 // A print has a hindrance if it's set to fill its page, and can't.
 pub data Print {
@@ -325,8 +325,8 @@ pub fn Slot.extent(self) -> Rect {
   if @filling is :print(print) { print.placement.frame } else { @cell }
 }
 
-// The average share of a picture that's cropped away.
-pub fn Sheet.loss(self) -> F64 {
+// The share that the most cropped picture loses.
+pub fn Sheet.worst_loss(self) -> F64 {
   // No picture loses more than this says, and unless it says nothing, one loses just that.
   claim every slot in @slots {
     if slot.filling is :print(print) { not (print.placement.loss() > result) }
@@ -336,10 +336,12 @@ pub fn Sheet.loss(self) -> F64 {
     slot.filling is :print(print) and print.placement.loss() == result
   }
 
-  var losses = List<F64>()
+  var worst = 0.0
   for slot in @slots {
-    if slot.filling is :print(print) { losses.push(print.placement.loss()) }
+    if slot.filling is :print(print) and print.placement.loss() > worst {
+      worst = print.placement.loss()
+    }
   }
 
-  losses.sum() / F64(max(losses.size, 1))
+  worst
 }
