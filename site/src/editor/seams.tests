@@ -1,4 +1,4 @@
-import test_tabs { BrowserTab, css }
+import test_tabs { BrowserTab, css, open_tab, role }
 import ../helpers { book_of, open_saved, open_simple_album, prints, put }
 import ../rules/changes { changed }
 import ../rules/picture { Picture }
@@ -67,4 +67,41 @@ test "in a book, a divider lies along its cut on either side" {
   tab.click("Open page {index + 1}")
   (paper, seam) = (tab.bounding_box(css("#paper")), tab.bounding_box(css(".seam")))
   expect ((seam.x - paper.x) / paper.width * 200.0).to_fixed(0) == left
+}
+
+// The crop list's rows for the first four prints.
+fn first_rows(tab: BrowserTab) -> List<Text> {
+  tab.click(role(:tab, "Crop list"))
+  rows = tab.texts(role(:cell))[..48].chunks(12).map(row => row.join("|"))
+  tab.click(role(:tab, "Arrange"))
+  rows
+}
+
+test "a swap keeps a gap that was dragged, and is a step of its own" {
+  set_time_limit(120s)
+  tab = open_tab("/")
+  tab.resize(1400, 900)
+  scale = tab.bounding_box(css("#paper")).width / 297.0
+  tab.point_at(css("#paper"), 60.0 * scale, 62.7 * scale)
+  tab.pointer_down()
+  tab.point_at(css("#paper"), 60.0 * scale, 111.0 * scale)
+  tab.pointer_up()
+  title = tab.bounding_box("1A: “Summer on the island”")
+  expect (title.height / scale).to_fixed(0) == "95"
+  before = first_rows(tab)
+  if each(true, false) {
+    tab.drag("1D: Sailing at sunset", "1E: Dog in the meadow")
+  } else {
+    tab.click("1D: Sailing at sunset")
+    tab.click("Swap with…")
+    tab.click(role(:menuitem, "Dog in the meadow"))
+  }
+
+  after = first_rows(tab)
+  expect tab.bounding_box("1A: “Summer on the island”") == title
+  expect after[..2] == before[..2]
+  expect after[2].starts_with("1D|Dog in the meadow|") and after[2].contains("|93.0 × 69.6 mm|")
+  expect after[3].starts_with("1E|Sailing at sunset|") and after[3].contains("|69.6 × 69.6 mm|")
+  tab.click("Undo")
+  expect first_rows(tab) == before
 }
