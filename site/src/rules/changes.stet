@@ -66,6 +66,11 @@ pub fn changed(before: Album, change: Change) -> Album fails Refusal {
   // Moving a crop sets its item's position, and changes nothing else.
   claim if succeeds and change is :move_crop(id, to) { moves_only_crop(before, result, id, to) }
 
+  // A swap moves no cell of a page that's arranged by hand, and no other item to another cell.
+  claim if succeeds and change is :swap_items(id, other_id) {
+    keeps_arrangements(before, result, id, other_id)
+  }
+
   // A page is only set to be filled by someone who chose that, and never by the planner. For a crop
   // that's moved, the claim above says so.
   claim if succeeds and change is not :fill_page(_, true) | :move_crop(_, _) {
@@ -160,6 +165,19 @@ spec fn moves_only_crop(before: Album, after: Album, id: Int, to: CropPosition) 
     and any page in after.pages {
       any item in page.layout.items { item.id == id and item.position == to }
     }
+}
+
+spec fn keeps_arrangements(before: Album, after: Album, id: Int, other_id: Int) -> Bool {
+  differ_only_in_layouts(after, before) and every index, was in before.pages {
+    now = after.pages[index]
+    if was.is_by_hand {
+      now.is_by_hand
+        and now.layout.cells(after.setup, index + 1) == was.layout.cells(before.setup, index + 1)
+        and every place, item in was.layout.items {
+          item.id == id or item.id == other_id or now.layout.items.get(place) == item
+        }
+    }
+  }
 }
 
 // Plans each page whose brief has changed, unless it was arranged by hand.

@@ -307,6 +307,9 @@ fn check_arrangement(was: Page, now: Page, change: Change) {
   } else if change is :swap_items(a, b) and ids.has(a) and a != b {
     expect now.is_by_hand
     expect item_ids(now) == ids.map(id => if id == a { b } else if id == b { a } else { id })
+    if was.is_by_hand {
+      expect Layout { ..now.layout, items: was.layout.items } == was.layout
+    }
   } else if was.is_by_hand
       and change != :replan(was.id)
       and item_ids(now).sorted() == ids.sorted() {
