@@ -319,11 +319,16 @@ fn move_item(edit album: Album, id: Int, to: Destination) {
 fn swap_items(edit album: Album, id: Int, other_id: Int) {
   claim keeps_items(old album, album)
   claim if succeeds and (old album).lists_all() { album.lists_all() }
+  claim if succeeds { keeps_arrangements(old album, album, id, other_id) }
 
   (page, index) = find_item(album, id)
   (other_page, other_index) = find_item(album, other_id)
   if other_page != page { fail Refusal.is_gone }
   if index == other_index { return }
+  if album.pages[page].is_by_hand {
+    return album.pages[page].layout.items.swap(index, other_index)
+  }
+
   layout = album.pages[page].layout
   arrange(edit album, page, planner.swapped(layout, index, other_index, album.brief(layout.items)))
 }
