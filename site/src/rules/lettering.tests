@@ -37,3 +37,56 @@ test "a line never ends partway through an emoji, or between a letter and its ac
     for line in letter(sign.repeat(12), width_mm, 200).lines { expect line.replace(sign, "") == "" }
   }
 }
+
+// Each is one letter of some writing that has spaces.
+const letters: List<Text> = ["i", "W", "ß", "e\u{301}", "7", "'", "ж", "ש", "ب", "कि", "한", "Ａ"]
+
+// A line may break at each of these.
+const joints: List<Text> = [" ", "-", "\u{2010}", "\u{3000}", "\u{2003}", "海"]
+
+type Phrase = List<(u8, u8, u8)> where it.size <= 8
+
+fn without_joints(take text: Text) -> List<Text> {
+  for joint in joints { text = text.replace(joint, " ") }
+  text.words().list().map(word => "{word}")
+}
+
+test "a word is only split in a caption that's flagged, and only if it's too wide for any line" (
+  phrase: Phrase,
+  style: CaptionStyle,
+) {
+  var text = ""
+  for (sign, length, joint) in phrase {
+    text.add(letters[sign % letters.size].repeat(1 + length % 40) + joints[joint % joints.size])
+  }
+
+  for width_mm in u8(10)..250 by 15 {
+    for height_mm in [u8(15), 60, 250] {
+      lettering = letter(text, width_mm, height_mm, style: style)
+      is_whole = lettering.lines.flat_map(line => without_joints(line)) == without_joints(text)
+      if lettering.fits { expect is_whole }
+
+      // Each word is tried with the widest joint after it.
+      has_room = without_joints(text)
+        .all(word => { letter("{word}\u{3000}", width_mm, 250, style: style).fits })
+
+      if has_room { expect is_whole }
+    }
+  }
+}
+
+test "writing that has no spaces breaks between its characters, with no flag" {
+  text = each(
+    "我们在海边，",
+    "なつのうみ。",
+    "ラーメン",
+    "ที่ทะเล",
+    "ທະເລ",
+    "សមុទ្រ",
+    "ပင်လယ်",
+    "རྒྱ་མཚོ",
+    "🎂❤️🇳🇿",
+  )
+  lettering = letter(text.repeat(10), 40, 250)
+  expect lettering.fits and lettering.lines.size > 1 and lettering.lines.join("") == text.repeat(10)
+}
