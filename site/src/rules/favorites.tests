@@ -124,6 +124,17 @@ test "favorites lead even if they're all panoramas that can't be cropped" (seed:
   expect_favorites_to_lead(brief)
 }
 
+test "favorites lead beside a word that's too wide for any cell" {
+  set_time_limit(120s)
+  for seed in 0..120 {
+    var brief = any_page(3 + seed % 7, seed)
+    caption = Caption { text: "W".repeat(if seed % 2 == 0 { 100 } else { 400 }), style: :title }
+    brief.items[0].content = :caption(caption)
+    brief.pieces[0] = :caption(Wording(caption))
+    expect_favorites_to_lead(brief)
+  }
+}
+
 fn expect_captions_to_fit(brief: Brief) {
   for offer in offers(brief) {
     for index, cell in offer.cells(brief.setup) {

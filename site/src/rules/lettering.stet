@@ -10,9 +10,6 @@ pub const line_spacing = 1.35
 const padding_mm = 2.0
 const space_width = 0.28
 
-// A word that's wider than this may break between letters, as text without spaces has to.
-const longest_word = 12.0
-
 table sizes_in_points(style: CaptionStyle) -> (Int, Int) {
   :title => (14, 32)
   :note  => (8, 15)
@@ -37,32 +34,57 @@ fn width_of_parts(letter: Str) -> F64 {
   width
 }
 
-// `lead` is the space before the word, unless it starts a line.
+// What stays together on a line. `lead` is the space before it, unless it starts one.
 type Word { text: Text, width: F64, lead: F64 }
 
 // A caption that has been measured once, to be tried in many cells.
-pub type Wording { words: List<Word>, style: CaptionStyle }
+pub type Wording { text: Text, words: List<Word>, style: CaptionStyle }
 
-pub data Lettering { lines: List<Text>, points: Int, style: CaptionStyle, fits: Bool }
+// `text` is all the words, unbroken.
+pub data Lettering { text: Text, lines: List<Text>, points: Int, style: CaptionStyle, fits: Bool }
 
 pub fn Wording.new(caption: Caption) -> Wording {
   var words = List<Word>()
-  for word in caption.text.words() {
-    var letters = List<Word>()
-    for letter in unicode.graphemes(word) {
-      lead = if letters.is_empty() { space_width } else { 0.0 }
-      letters.push(Word { text: letter, width: width_of_parts(letter), lead })
+  for run in caption.text.words() {
+    var word = Word { text: "", width: 0.0, lead: space_width }
+    var previous: Char? = none
+    for letter in unicode.graphemes(run) {
+      sign = letter.chars.next() else panic("a letter isn't empty")
+
+      // A hyphen that begins a word, as in -5, stays with it.
+      if previous is some(before) and may_break(before, sign) and word.text != "-" {
+        words.push(replace(edit word, Word { text: "", width: 0.0, lead: 0.0 }))
+      }
+
+      word.text.add(letter)
+      word.width += width_of_parts(letter)
+      previous = sign
     }
 
-    width = letters.sum(letter => letter.width)
-    if width > longest_word {
-      words.append(letters)
-    } else {
-      words.push(Word { text: word, width, lead: space_width })
-    }
+    words.push(word)
   }
 
-  Wording { words, style: caption.style }
+  Wording { text: caption.text.words().list().join(" "), words, style: caption.style }
+}
+
+// Whether a line may end between two characters that have no plain space between them.
+fn may_break(before: Char, after: Char) -> Bool {
+  before is '-' | '\u{2010}'
+    or is_other_space(before)
+    or needs_no_spaces(after)
+    or (needs_no_spaces(before) and unicode.is_word_char(after))
+}
+
+// These leave out the spaces that are meant not to break.
+fn is_other_space(sign: Char) -> Bool {
+  unicode.category(sign) == :space_separator and sign is not '\u{a0}' | '\u{2007}' | '\u{202f}'
+}
+
+fn needs_no_spaces(sign: Char) -> Bool {
+  is_emoji = sign is '\u{2600}'..='\u{27bf}' | '\u{2b00}'..='\u{2bff}' | '\u{1f000}'..='\u{1faff}'
+  is_emoji
+    or unicode.script(sign) is :han | :hiragana | :katakana | :thai | :lao | :khmer | :myanmar
+      | :tibetan
 }
 
 // The square millimeters that the words cover at their full size.
@@ -91,9 +113,13 @@ pub fn Wording.overflow(self, cell: Rect) -> F64 {
 pub fn Wording.letter(self, cell: Rect) -> Lettering {
   fitting = @largest_fit(cell)
   points = fitting else sizes_in_points(@style).0
-  starts = @line_starts(in_ems(cell.width, points))
+  width = in_ems(cell.width, points)
+
+  // A word is only too wide if no size fits.
+  broken = Wording { ..self, words: @words.flat_map(word => word.within(width)) }
+  starts = broken.line_starts(width)
   var lines = List<Text>()
-  for index, word in @words {
+  for index, word in broken.words {
     if starts.has(index) {
       lines.push(word.text)
     } else {
@@ -101,7 +127,19 @@ pub fn Wording.letter(self, cell: Rect) -> Lettering {
     }
   }
 
-  Lettering { lines, points, style: @style, fits: fitting is not none }
+  Lettering { text: @text, lines, points, style: @style, fits: fitting is not none }
+}
+
+// The word, or each of its letters if it's too wide.
+fn Word.within(self, width: F64) -> List<Word> {
+  if @width <= width { return [self] }
+  var letters = List<Word>()
+  for letter in unicode.graphemes(@text) {
+    lead = if letters.is_empty() { @lead } else { 0.0 }
+    letters.push(Word { text: letter, width: width_of_parts(letter), lead })
+  }
+
+  letters
 }
 
 fn in_ems(length: Int, points: Int) -> F64 {

@@ -6,8 +6,9 @@ fn letter(text: Str, width_mm: u8, height_mm: u8, style: CaptionStyle = :note) -
 }
 
 test "a caption with plenty of room is one line at full size" {
-  expect letter("A day at the beach", 200, 50, style: :title)
-    == Lettering { lines: ["A day at the beach"], points: 32, style: :title, fits: true }
+  text = "A day at the beach"
+  expect letter(text, 200, 50, style: :title)
+    == Lettering { text, lines: [text], points: 32, style: :title, fits: true }
 }
 
 test "it wraps before it shrinks" {
@@ -90,3 +91,14 @@ test "writing that has no spaces breaks between its characters, with no flag" {
   lettering = letter(text.repeat(10), 40, 250)
   expect lettering.fits and lettering.lines.size > 1 and lettering.lines.join("") == text.repeat(10)
 }
+
+test "a line breaks after a hyphen, and the type shrinks before a word would be split" {
+  // GRANDMOTHER'S is 9.67 ems, and 86 mm are 9.75 ems at 25 points.
+  title = letter("AT OUR GREAT-GRANDMOTHER'S", 90, 100, style: :title)
+  expect title.lines == ["AT OUR GREAT-", "GRANDMOTHER'S"] and title.points == 25 and title.fits
+}
+
+// Each cell has room for all but the last character or two.
+expect letter("It was -5", 25, 100).lines == ["It was", "-5"]
+expect letter("去海边！", 25, 100).lines == ["去海", "边！"]
+expect letter("在Paris", 21, 100).lines == ["在", "Paris"]

@@ -303,7 +303,7 @@ pub fn Slot.flags(self) -> List<Flag> {
 pub fn Slot.name(self) -> Text {
   match @filling {
     :print(print) => print.placement.picture.name
-    :lettering(lettering) => "“{lettering.lines.join(" ")}”"
+    :lettering(lettering) => "“{lettering.text}”"
   }
 }
 
