@@ -1,6 +1,7 @@
 import codec
-import test_tabs { becomes_true, css }
-import ../helpers { open_simple_album }
+import test_tabs { becomes_true, css, role }
+import ../helpers { open_simple_album, put }
+import ../rules/album { read_album }
 
 with test_tabs
 
@@ -50,4 +51,39 @@ test "a photo that's dropped anywhere else doesn't take the page's place" {
     tab.drop_files(css(place), ["dot.png"])
     expect tab.is_visible(drop_hint)
   }
+}
+
+test "a name with a × is listed as it's written, and only once" {
+  tab = open_simple_album()
+  tab.click("Add pictures")
+  tab.type(css("textarea"), "Print 10×15.jpg 1800 × 1200")
+  tab.click("Add 1 picture")
+  expect tab.texts(css(".picture-card strong"))[3..] == ["Print 10×15.jpg"]
+  expect tab.texts(css(".pixels"))[3..] == ["1800 × 1200"]
+  put(tab, ["Print 10×15.jpg"])
+  tab.click("Add pictures")
+  tab.type(css("textarea"), "Print 10×15.jpg 1800 × 1200")
+  expect tab.is_visible("Line 1: there's already a picture with that name.")
+  tab.click("Cancel")
+  tab.click(role(:tab, "Crop list"))
+  tab.click("Download CSV")
+  expect tab.downloads()[0].text().lines()[1].starts_with("1,1A,Print 10×15.jpg,1800,1200,")
+}
+
+test "a photo file is listed under its own name" {
+  set_time_limit(120s)
+  name = each("Print 10×15.jpg", `"Beach", day.png`, " scan.png", "Sad :(")
+  tab = open_simple_album()
+  tab.click("Add pictures")
+  tab.add_file(name, "image/png", codec.from_base64(png_of_3_by_2) else panic("it's base64"))
+  tab.drop_files(css("textarea"), [name])
+  expect becomes_true(3s, () => tab.is_visible("Add 1 picture"))
+  tab.click("Add 1 picture")
+
+  // Saving its dialog doesn't rename it either.
+  tab.click(css(".picture-card:nth-child(4) .well"))
+  tab.click("Save")
+  tab.click("Save a copy")
+  album = read_album(tab.downloads()[0].text()) else panic("a copy can be opened")
+  expect album.pictures[3].name == name
 }

@@ -94,3 +94,19 @@ test "in any style, sizes with their thousands set apart are never read as other
 test "a number after the size isn't taken for the height" {
   expect read_line("Beach 4032 {each("x", "X", "*", "×")} 3024 300") fails _
 }
+
+test "a spreadsheet's quotes around a name go, and any others stay" {
+  (line, name) = each(
+    (`"Beach, day",4032,3024`, "Beach, day"),
+    (`"The ""big"" day",4032,3024`, `The "big" day`),
+    (`"Cheese" 4032 x 3024`, `"Cheese"`),
+    (`"Cheese" ,4032,3024`, `"Cheese"`),
+    (`"Tom" and "Jerry",4032,3024`, `"Tom" and "Jerry"`),
+    (`The ""big"" day,4032,3024`, `The ""big"" day`),
+    (`",4032,3024`, `"`),
+  )
+  expect read_line(line) == Picture { id: 0, name, width: 4032, height: 3024 }
+}
+
+expect read_line(`"",4032,3024`) fails Mistake.no_name
+expect read_line(`" ",4032,3024`) fails Mistake.no_name
