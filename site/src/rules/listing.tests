@@ -110,3 +110,47 @@ test "a spreadsheet's quotes around a name go, and any others stay" {
 
 expect read_line(`"",4032,3024`) fails Mistake.no_name
 expect read_line(`" ",4032,3024`) fails Mistake.no_name
+
+// All that means something elsewhere on a line, and some that only shares a byte with it.
+const name_parts: List<Text> = [
+  "×",
+  "x",
+  "X",
+  "*",
+  `"`,
+  ",",
+  ";",
+  "\t",
+  " ",
+  "\u{a0}",
+  ":",
+  "(",
+  ")",
+  "px",
+  "7",
+  "800",
+  "ח",
+  "é",
+]
+
+fn name_of(parts: [u8]) -> Text {
+  parts.map(part => name_parts[part % name_parts.size]).join("")
+}
+
+test "in any style, a name is kept as it's written" (parts: List<u8>, other: Text) {
+  for name in ["A{name_of(parts)}.jpg", `"` + "{name_of(parts)}ח", "A{other}.jpg"] {
+    for (gap, separator) in styles {
+      expect read_line("{name}{gap}4032{separator}3024")
+        == Picture { id: 0, name, width: 4032, height: 3024 }
+    }
+  }
+}
+
+test "any name that a spreadsheet has put in quotes is read back" (parts: List<u8>) {
+  name = name_of(parts)
+  if unicode.trim(name).is_empty() { return }
+  for separator in [",", ";", "\t"] {
+    line = [`"` + name.replace(`"`, `""`) + `"`, "4032", "3024"].join(separator)
+    expect read_line(line) == Picture { id: 0, name, width: 4032, height: 3024 }
+  }
+}
