@@ -5,7 +5,7 @@ import uploads { DropZone, FileButton }
 import widgets/dialog { AlertDialog }
 import widgets/toasts
 import ../drawing/placeholder { Thumbnail }
-import ../rules/listing { Listing, read_listing }
+import ../rules/listing { Listing, line_for, read_listing }
 import ../session
 import ./escape { escape_guard }
 
@@ -83,7 +83,7 @@ fn describe(file: File) -> Text? {
     return none
   }
 
-  line = "{name} {bitmap.width} x {bitmap.height}"
+  line = line_for(name, bitmap.width, bitmap.height)
   bitmap.close()
   line
 }

@@ -32,7 +32,9 @@ pub view EditPicture(picture: Picture, on.close) {
   var marked = picture
   live draft =
     @marked.resized(@width.value() else @marked.width, @height.value() else @marked.height)
-  live new_name: Text = unicode.trim(@name)
+
+  // A name that's left alone stays as it is, even if its file's name has a space at one end.
+  live new_name: Text = if @name == @opened_with.name { @name } else { unicode.trim(@name) }
   live has_numbers = @width.value() is not none
     and @height.value() is not none
     and (@draft.mark is none or @typed_mark.value() is not none)

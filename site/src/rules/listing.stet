@@ -4,7 +4,7 @@ import ./album { Album }
 import ./picture { Picture, Pixels }
 
 const digits = "0123456789"
-const between_sizes = " \txX*,;"
+const between_sizes = " \txX×*,;"
 const after_name = " \t,;:("
 
 // A list is only added if it has no problems.
@@ -44,7 +44,7 @@ fn read_new_picture(line: Str, edit names: Set<Text>) -> Picture {
 
 // The line is read from its end, since a name may have digits in it.
 fn read_line(line: Str) -> Picture {
-  var rest = unicode.trim(line).replace("×", "x")
+  var rest: Text = unicode.trim(line)
   for ending in [")", "px", "pixels", " "] {
     if rest.ends_with(ending) { rest.truncate(rest.size - ending.size) }
   }
@@ -54,17 +54,39 @@ fn read_line(line: Str) -> Picture {
   width = cut_end(edit rest, digits)
   gap = cut_end(edit rest, after_name)
   if width.is_empty() or height.is_empty() { fail Mistake.no_size }
-  name = unicode.trim(rest)
-  if name.is_empty() { fail Mistake.no_name }
+  written = unicode.trim(rest)
+  name: Text = unquoted(rest, gap) else written
+  if unicode.trim(name).is_empty() { fail Mistake.no_name }
   if gap.is_empty() { fail Mistake.no_size }
 
   // Without these, "4,032 x 3,024" would be a picture of 3 by 24.
   is_height_split = separator is "," | " " and width.size < 3 and height.size == 3
-  is_width_split = width.size == 3 and ends_with_thousands(name, gap, separator)
+  is_width_split = width.size == 3 and ends_with_thousands(written, gap, separator)
   is_padded = [width, height].any(side => side.size == 3 and side.starts_with("0"))
   if is_height_split or is_width_split or is_padded { fail Mistake.grouped_digits }
-  if ends_with_width(name) { fail Mistake.no_size }
+  if ends_with_width(written) { fail Mistake.no_size }
   Picture { id: 0, name, width: pixels(width), height: pixels(height) }
+}
+
+// The name that a spreadsheet has put in quotes, if that's what this is. `gap` is what comes next.
+fn unquoted(written: Str, gap: Str) -> Text? {
+  if (try gap.bytes.first()) is not ',' | ';' | '\t' { return none }
+  inside = try (try written.strip_prefix(`"`)).strip_suffix(`"`)
+
+  // A quote that isn't doubled would end the quoted part early, as in "Tom" and "Jerry".
+  if inside.replace(`""`, "").has('"') { return none }
+  inside.replace(`""`, `"`)
+}
+
+// A line that lists a picture under just this name. It has quotes only if it needs them.
+pub fn line_for(name: Str, width: Int, height: Int) -> Text {
+  plain = "{name} {width} x {height}"
+  read_back = some(read_line(plain).name) catch _ { none }
+  if read_back == name {
+    plain
+  } else {
+    `"` + name.replace(`"`, `""`) + `", ` + "{width} x {height}"
+  }
 }
 
 // Whether the number that a name ends with belongs to the width, as in "Beach 1,200 x 800" or
@@ -79,7 +101,7 @@ fn ends_with_thousands(take name: Text, gap: Str, separator: Str) -> Bool {
 // The name is left with the real width if another number follows the size, as in "4032 x 3024 300".
 fn ends_with_width(take name: Text) -> Bool {
   sign = cut_end(edit name, between_sizes)
-  sign is " x" | " X" | " *" and not cut_end(edit name, digits).is_empty()
+  sign is " x" | " X" | " ×" | " *" and not cut_end(edit name, digits).is_empty()
 }
 
 fn pixels(number: Str) -> Pixels {
@@ -89,9 +111,7 @@ fn pixels(number: Str) -> Pixels {
 
 // Removes the run of these characters that the text ends with, and returns it.
 fn cut_end(edit text: Text, characters: Str) -> Text {
-  var start = text.size
-  while start > 0 and characters.bytes.has(text[start - 1]) { start -= 1 }
-  ending: Text = text[start..]
-  text.truncate(start)
+  ending: Text = unicode.split_suffix_where(text, sign => characters.contains("{sign}")).1
+  text.truncate(text.size - ending.size)
   ending
 }

@@ -154,3 +154,13 @@ test "any name that a spreadsheet has put in quotes is read back" (parts: List<u
     expect read_line(line) == Picture { id: 0, name, width: 4032, height: 3024 }
   }
 }
+
+test "a photo file's line reads back, whatever it's called" (
+  parts: List<u8>,
+  width: Pixels,
+  height: Pixels,
+) {
+  name = name_of(parts)
+  if unicode.trim(name).is_empty() { return }
+  expect read_line(line_for(name, width, height)) == Picture { id: 0, name, width, height }
+}
