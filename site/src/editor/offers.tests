@@ -2,17 +2,18 @@ import test_tabs { BrowserTab, css, role }
 import ../helpers { open_page_of, open_saved }
 import ../rules/album { Album }
 import ../rules/changes { changed }
+import ../rules/phrases { percent }
 import ../rules/picture { Picture }
 
 with test_tabs
 
-// The percentage of its pixels that each picture on a page loses, going by the printer's file.
-fn losses(tab: BrowserTab, page: Int = 1) -> List<F64> {
+// The percentage of its pixels that each picture loses, going by the printer's file.
+fn losses(tab: BrowserTab) -> List<F64> {
   tab.click(role(:tab, "Crop list"))
   tab.click("Download CSV")
   tab.click(role(:tab, "Arrange"))
   file = tab.downloads().last() else panic("a file was downloaded")
-  file.text().lines().filter(line => line.starts_with("{page},")).map(line => {
+  file.text().lines()[1..].map(line => {
     sizes = line.split(',').list()[3..9].map(cell => cell.to_float() else panic("it's a number"))
     100.0 * (1.0 - sizes[4] * sizes[5] / (sizes[0] * sizes[1]))
   })
@@ -37,8 +38,11 @@ test "a page of a phone's photos has an offer that keeps nine tenths of each" {
     tab.click(css(".offer:nth-child({number})"))
     lost = losses(tab)
     expect lost.size == count
-    most_lost.push(lost.max() else panic("the page has pictures"))
+    worst = lost.max() else panic("the page has pictures")
+    expect tab.texts(css(".offer[aria-pressed=true] small"))
+      == ["Worst crop: {percent(worst / 100.0)}"]
+    most_lost.push(worst)
   }
 
-  expect most_lost.any(percent => percent <= 10.0)
+  expect most_lost.any(worst => worst <= 10.0)
 }
