@@ -1,11 +1,12 @@
 import json
-import test_tabs { BrowserTab, css, open_tab }
+import test_tabs { BrowserTab, TestFile, css, open_tab, role }
 import ./rules/album { Album, Page }
-import ./rules/changes { changed }
-import ./rules/layout { Item, Layout }
+import ./rules/changes { Change, changed }
+import ./rules/layout { Caption, Item, Layout }
 import ./rules/picture { Picture }
 import ./rules/rect { Rect }
 import ./rules/setup { PageSize, Paper, Setup }
+import ./rules/sheet { Sheet, sheets }
 
 pub const whatsapp_names: List<Text> =
   List.filled_by(8, index => "WhatsApp Image 2026-07-14 at 18.32.11 ({index + 1}).jpeg")
@@ -40,6 +41,23 @@ pub fn open_tower_album() -> BrowserTab {
   open_saved(album)
 }
 
+// The album's only page, with the id 0, has the pictures as the planner placed them.
+pub fn album_with_page_of(pictures: List<Picture>, setup: Setup = Setup {}) -> Album {
+  var album = changed(Album { ..Album(), setup }, :add_pictures(pictures))
+  for id in 1..=pictures.size { album = changed(album, :add_item(:picture(id), :page(0))) }
+  album
+}
+
+// The change that adds a short note to a page.
+pub fn note_on(page_id: Int) -> Change {
+  :add_item(:caption(Caption { text: "Hi" }), :page(page_id))
+}
+
+// The sheet of the page with the id 0, wherever that has been moved to.
+pub fn sheet_of(album: Album) -> Sheet {
+  sheets(album).first_where(sheet => sheet.id == 0) else panic("the page is in the album")
+}
+
 // A bound book with 162 × 172 mm inside its margins.
 pub const book = Setup {
   custom_size: PageSize { width: 200, height: 200 },
@@ -49,8 +67,7 @@ pub const book = Setup {
 
 // A book whose first page has the pictures, as the planner placed them. The others are empty.
 pub fn book_of(pictures: List<Picture>, page_count: Size = 2) -> Album {
-  var album = changed(Album { ..Album(), setup: book }, :add_pictures(pictures))
-  for id in 1..=pictures.size { album = changed(album, :add_item(:picture(id), :page(0))) }
+  var album = album_with_page_of(pictures, setup: book)
   for _ in 1..page_count { album = changed(album, :add_page) }
   album
 }
@@ -86,9 +103,7 @@ pub fn loose_album(picture: Picture, page_count: Size = 1) -> Album {
 // An album whose only page has a picture for each name.
 pub fn open_page_of(names: [Text]) -> BrowserTab {
   pictures = names.map(name => Picture { id: 0, name, width: 4032, height: 3024 })
-  var album = changed(Album(), :add_pictures(pictures))
-  for id in 1..=names.size { album = changed(album, :add_item(:picture(id), :page(0))) }
-  open_saved(album)
+  open_saved(album_with_page_of(pictures))
 }
 
 pub fn open_saved(album: Album) -> BrowserTab {
@@ -99,6 +114,26 @@ pub fn open_saved(album: Album) -> BrowserTab {
 
 pub fn put(tab: BrowserTab, names: [Str]) {
   for name in names { tab.click("Put {name} on this page") }
+}
+
+// Without a style, the dialog's own is left as it is.
+pub fn add_caption(tab: BrowserTab, text: Str, style: Str? = none) {
+  tab.click("Add caption")
+  tab.type("Words", text)
+  if style is some(button) { tab.click(button) }
+  tab.click("Save")
+}
+
+// This leaves the tab at the crop list.
+pub fn download_csv(tab: BrowserTab) -> TestFile {
+  tab.click(role(:tab, "Crop list"))
+  tab.click("Download CSV")
+  tab.downloads().last() else panic("a file was downloaded")
+}
+
+// The lines of that file, after its headings.
+pub fn csv_rows(tab: BrowserTab) -> List<Text> {
+  download_csv(tab).text().lines()[1..].map(line => "{line}")
 }
 
 // Each picture that's drawn in an element, as "crop in pixels at frame in millimeters".

@@ -1,6 +1,6 @@
 import codec
-import test_tabs { becomes_true, css, role }
-import ../helpers { open_simple_album, put }
+import test_tabs { becomes_true, css }
+import ../helpers { csv_rows, open_simple_album, put }
 import ../rules/album { read_album }
 
 with test_tabs
@@ -65,9 +65,7 @@ test "a name with a × is listed as it's written, and only once" {
   tab.type(css("textarea"), "Print 10×15.jpg 1800 × 1200")
   expect tab.is_visible("Line 1: there's already a picture with that name.")
   tab.click("Cancel")
-  tab.click(role(:tab, "Crop list"))
-  tab.click("Download CSV")
-  expect tab.downloads()[0].text().lines()[1].starts_with("1,1A,Print 10×15.jpg,1800,1200,")
+  expect csv_rows(tab)[0].starts_with("1,1A,Print 10×15.jpg,1800,1200,")
 }
 
 test "a photo file is listed under its own name" {

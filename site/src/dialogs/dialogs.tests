@@ -1,5 +1,5 @@
 import test_tabs { BrowserTab, css, open_tab }
-import ../helpers { open_simple_album }
+import ../helpers { add_caption, open_simple_album }
 
 with test_tabs
 
@@ -48,9 +48,7 @@ fn edit_caption(tab: BrowserTab) {
 
 test "a new style doesn't put back the words that another tab rewrote" {
   tab = open_simple_album()
-  tab.click("Add caption")
-  tab.type("Words", "Low tide")
-  tab.click("Save")
+  add_caption(tab, "Low tide")
   edit_caption(tab)
   other = open_tab("/")
   edit_caption(other)

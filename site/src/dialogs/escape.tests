@@ -1,5 +1,5 @@
 import test_tabs { BrowserTab, css, open_tab }
-import ../helpers { open_simple_album }
+import ../helpers { add_caption, open_simple_album }
 
 with test_tabs
 
@@ -109,9 +109,7 @@ test "Escape asks about the binding, just while it's changed" {
 
 test "after keeping a caption's or the setup's changes, Cancel discards them without asking" {
   tab = open_simple_album()
-  tab.click("Add caption")
-  tab.type("Words", "Low tide")
-  tab.click("Save")
+  add_caption(tab, "Low tide")
   tab.click("1A: “Low tide”")
   saved = tab.stored(:unsent, "album")
   for part in ["words", "style", "resolution"] {

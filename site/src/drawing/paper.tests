@@ -1,15 +1,8 @@
-import test_tabs { BrowserTab, css, open_tab, role }
-import ../helpers { open_saved }
+import test_tabs { css, open_tab, role }
+import ../helpers { add_caption, open_saved }
 import ../rules/album { Album }
 
 with test_tabs
-
-fn add_caption(tab: BrowserTab, text: Str, style: Str) {
-  tab.click("Add caption")
-  tab.type("Words", text)
-  tab.click(style)
-  tab.click("Save")
-}
 
 test "a long word is whole on one line, on the page and in its proof" {
   set_time_limit(120s)
@@ -19,7 +12,7 @@ test "a long word is whole on one line, on the page and in its proof" {
     ("Four generations, with our great-great-granddaughter", "Note", "granddaughter"),
   )
   tab = open_tab("/")
-  add_caption(tab, text, style)
+  add_caption(tab, text, style: style)
   expect tab.texts(css("#paper text")).any(line => line.contains(word))
   expect tab.count(css(".check-cramped")) == 0
   expect tab.count(css(".hotspot[aria-label$=\": “{text}”\"]")) == 1
@@ -29,7 +22,7 @@ test "a long word is whole on one line, on the page and in its proof" {
 
 test "a word that's too wide for the page is split, and flagged" {
   tab = open_saved(Album())
-  add_caption(tab, "W".repeat(100), "Title")
+  add_caption(tab, "W".repeat(100), style: "Title")
   lines = tab.texts(css("#paper text"))
   expect lines.size == 2 and lines.join("") == "W".repeat(100)
   expect tab.texts(css(".check-cramped span")) == ["This caption doesn't fit its space."]
@@ -38,7 +31,7 @@ test "a word that's too wide for the page is split, and flagged" {
 test "a long note in Chinese takes several lines, and isn't flagged" {
   tab = open_saved(Album())
   text = "我们在海边度过了一个夏天".repeat(10)
-  add_caption(tab, text, "Note")
+  add_caption(tab, text, style: "Note")
   lines = tab.texts(css("#paper text"))
   expect lines.size > 2 and lines.join("") == text
   expect tab.count(css(".check-cramped")) == 0

@@ -1,6 +1,6 @@
 import json
 import test_tabs { BrowserTab, css, open_tab, role }
-import ../helpers { book_filled_by, lake, loose_album, open_saved, prints, wide_lake }
+import ../helpers { book_filled_by, csv_rows, lake, loose_album, open_saved, prints, wide_lake }
 import ../rules/album { Album }
 import ../rules/changes { changed }
 import ../rules/picture { Picture }
@@ -64,8 +64,7 @@ test "the strip, the offers, the proofs, the crop list and its file all show the
   expect tab.texts(css(".proof li small")) == ["4000 × 4000 from 500, 0 · 635 dpi"]
   tab.click(role(:tab, "Crop list"))
   expect tab.texts(role(:cell))[3] == "500, 0"
-  tab.click("Download CSV")
-  expect tab.downloads()[0].text().lines()[1]
+  expect csv_rows(tab)[0]
     == "1,1A,Lake,6000,4000,500,0,4000,4000,20.00,20.00,160.00,160.00,635,,200.00,200.00,0.00,"
 }
 

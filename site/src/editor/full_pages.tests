@@ -1,6 +1,6 @@
 // Filling a page, as it's chosen and shown in Arrange.
 import test_tabs { css, role }
-import ../helpers { book_filled_by, book_of, lake, open_saved, prints }
+import ../helpers { add_caption, book_filled_by, book_of, lake, open_saved, prints }
 import ../rules/rect { Rect }
 
 with test_tabs
@@ -48,9 +48,7 @@ test "a caption ends the choice, and only Undo brings it back" {
   planned = prints(tab)
   tab.click("1A: Lake")
   tab.click("Fill the page")
-  tab.click("Add caption")
-  tab.type("Words", "Low tide")
-  tab.click("Save")
+  add_caption(tab, "Low tide")
   expect tab.is_disabled("Fill the page") and not tab.is_checked("Fill the page")
   expect tab.count(css("#paper .flag, .safe-area")) == 0
   tab.click("1B: “Low tide”")

@@ -1,7 +1,5 @@
 import test_tabs { BrowserTab, css, role }
-import ../helpers { open_page_of, open_saved }
-import ../rules/album { Album }
-import ../rules/changes { changed }
+import ../helpers { album_with_page_of, csv_rows, open_page_of, open_saved }
 import ../rules/phrases { percent }
 import ../rules/picture { Picture }
 
@@ -9,12 +7,10 @@ with test_tabs
 
 // The percentage of its pixels that each picture loses, going by the printer's file.
 fn losses(tab: BrowserTab) -> List<F64> {
-  tab.click(role(:tab, "Crop list"))
-  tab.click("Download CSV")
+  rows = csv_rows(tab)
   tab.click(role(:tab, "Arrange"))
-  file = tab.downloads().last() else panic("a file was downloaded")
-  file.text().lines()[1..].map(line => {
-    sizes = line.split(',').list()[3..9].map(cell => cell.to_float() else panic("it's a number"))
+  rows.map(row => {
+    sizes = row.split(',').list()[3..9].map(cell => cell.to_float() else panic("it's a number"))
     100.0 * (1.0 - sizes[4] * sizes[5] / (sizes[0] * sizes[1]))
   })
 }
@@ -30,9 +26,7 @@ test "a page of a phone's photos has an offer that keeps nine tenths of each" {
   set_time_limit(120s)
   (count, width, height) = each((3, 4032, 3024), (5, 3024, 4032), (8, 4032, 3024))
   pictures = List.filled_by(count, index => Picture { id: 0, name: "P{index}", width, height })
-  var album = changed(Album(), :add_pictures(pictures))
-  for id in 1..=count { album = changed(album, :add_item(:picture(id), :page(0))) }
-  tab = open_saved(album)
+  tab = open_saved(album_with_page_of(pictures))
   var most_lost = List<F64>()
   for number in 1..=tab.count(css(".offer")) {
     tab.click(css(".offer:nth-child({number})"))

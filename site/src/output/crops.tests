@@ -1,6 +1,7 @@
 import test_tabs { BrowserTab, css, open_tab, role }
 import ../helpers {
-  book_filled_by, book_of, lake, open_saved, open_simple_album, open_tower_album, put,
+  book_filled_by, book_of, csv_rows, download_csv, lake, open_saved, open_simple_album,
+  open_tower_album, put,
 }
 import ../rules/album { Album, Page }
 import ../rules/changes { changed }
@@ -35,8 +36,7 @@ test "the table has every placement, with its figures and flags" {
 
 test "the file for the printer says the same" {
   tab = open_crop_list()
-  tab.click("Download CSV")
-  file = tab.downloads()[0]
+  file = download_csv(tab)
   expect file.name == "Our album crop list.csv"
   expect file.body.starts_with("\u{feff}")
   expect file.text().lines() == [
@@ -69,8 +69,7 @@ test "a picture that's squeezed to a hairline is flagged for the printer too" {
   expect tab.texts(css("#paper .flag")) == ["Doesn't fit"]
   tab.click(role(:tab, "Crop list"))
   expect tab.texts(css("td .flag")) == ["Doesn't fit"]
-  tab.click("Download CSV")
-  expect tab.downloads()[0].text().lines()[1].ends_with(",Doesn't fit,297.00,210.00,0.00,")
+  expect csv_rows(tab)[0].ends_with(",Doesn't fit,297.00,210.00,0.00,")
 }
 
 test "an empty list says what to do" {
@@ -81,24 +80,17 @@ test "an empty list says what to do" {
   expect tab.texts(css(".tallies span")) == ["Nothing is flagged", "3 unused pictures"]
 }
 
-fn first_row_in_file(tab: BrowserTab) -> Text {
-  tab.click(role(:tab, "Crop list"))
-  tab.click("Download CSV")
-  file = tab.downloads().last() else panic("a file was downloaded")
-  file.text().lines()[1]
-}
-
 test "a bound page's row follows its side" {
   album = book_of([Picture { id: 0, name: "Pier", width: 3240, height: 3440 }])
-  expect first_row_in_file(open_saved(album))
+  expect csv_rows(open_saved(album))[0]
     == "1,1A,Pier,3240,3440,0,0,3240,3440,24.00,14.00,162.00,172.00,508,,200.00,200.00,0.00,Right"
-  expect first_row_in_file(open_saved(changed(album, :move_page(0, 1))))
+  expect csv_rows(open_saved(changed(album, :move_page(0, 1))))[0]
     == "2,2A,Pier,3240,3440,0,0,3240,3440,14.00,14.00,162.00,172.00,508,,200.00,200.00,0.00,Left"
 }
 
 test "a full page's row has its bleed, in the file, on screen and in print" {
   tab = open_saved(book_filled_by(lake()))
-  expect first_row_in_file(tab)
+  expect csv_rows(tab)[0]
     == "1,1A,Lake,6000,4120,940,0,4120,4120,-3.00,-3.00,206.00,206.00,508,,200.00,200.00,3.00,Right"
   for is_printing in [false, true] {
     tab.set_printing(is_printing)
@@ -110,7 +102,7 @@ test "a full page's row has its bleed, in the file, on screen and in print" {
 
 test "a picture that can't fill its page has no bleed" {
   tab = open_saved(book_filled_by(lake(mark: Rect { x: 160, y: 1000, width: 1000, height: 2000 })))
-  expect first_row_in_file(tab)
+  expect csv_rows(tab)[0]
     == "1,1A,Lake,6000,4120,0,0,3881,4120,24.00,14.01,162.00,171.97,608,Can't fill,"
       + "200.00,200.00,0.00,Right"
 }
@@ -124,7 +116,7 @@ test "a copy that was saved before there were books opens unbound, just as it wa
   tab = open_tab("/")
   tab.add_file("old.json", "application/json", saved.bytes)
   tab.type("Open a copy", "old.json")
-  expect first_row_in_file(tab)
+  expect csv_rows(tab)[0]
     == "1,1A,Sq,3640,3640,0,0,3640,3640,14.00,14.00,182.00,182.00,508,,210.00,210.00,0.00,"
 }
 

@@ -1,6 +1,6 @@
 import test_tabs { css, open_tab, role }
 import ../helpers {
-  book_filled_by, book_of, lake, grid_places, has_room_for, open_page_of, open_saved,
+  book_filled_by, book_of, csv_rows, lake, grid_places, has_room_for, open_page_of, open_saved,
   open_simple_album, open_tower_album, prints, put, whatsapp_names, wide_names,
 }
 
@@ -73,8 +73,7 @@ test "a name of 100 letters is shortened in the key, but not in the crop list or
   expect tab.texts(css(".proof li span")) == ["1A {"a".repeat(29)}…{"b".repeat(30)}"]
   tab.click(role(:tab, "Crop list"))
   expect tab.texts(css("td.name")) == [name] and not tab.overflows_horizontally(css("td.name"))
-  tab.click("Download CSV")
-  expect tab.downloads()[0].text().lines()[1].starts_with("1,1A,{name},")
+  expect csv_rows(tab)[0].starts_with("1,1A,{name},")
 }
 
 test "a book's proofs are in facing pairs, and each says which side it's on" {

@@ -1,5 +1,6 @@
 // Makes random changes of every kind, and compares each with a plain model that has no layouts.
 import json
+import ../helpers { note_on }
 import ./album { Album, Page, Settings, read_album }
 import ./changes { Change, Destination, Refusal, changed }
 import ./crop_list { entries }
@@ -250,7 +251,7 @@ fn opening_album() -> Album {
   steps: List<Change> = [
     :add_pictures([photo(0), photo(100)]),
     :place_the_rest,
-    :add_item(:caption(Caption { text: "Summer" }), :page(0)),
+    note_on(0),
     :swap_items(3, 4),
     :add_item(:picture(1), :new_page),
     :fill_page(6, true),

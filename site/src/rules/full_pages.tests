@@ -1,17 +1,12 @@
 // Pictures that are set to fill their pages.
 import json
-import ../helpers { book, book_filled_by, lake }
+import ../helpers { book, book_filled_by, lake, note_on, sheet_of }
 import ./album { Album, Settings, read_album }
 import ./changes { Change, Refusal, changed }
-import ./layout { Caption }
 import ./picture { Picture, Pixels }
 import ./rect { Rect, in_mm, millimeter }
 import ./setup { Setup }
-import ./sheet { Print, Sheet, sheets }
-
-fn sheet_of(album: Album) -> Sheet {
-  sheets(album).first_where(sheet => sheet.id == 0) else panic("the page is in the album")
-}
+import ./sheet { Print, sheets }
 
 fn print_of(album: Album) -> Print {
   :print(print) = sheet_of(album).slots[0].filling else panic("the page has a picture")
@@ -77,7 +72,7 @@ test "the choice ends when an item joins or leaves, or an arrangement is picked"
   album = book_filled_by(lake())
   id = album.pages[0].layout.items[0].id
   enders: List<Change> = [
-    :add_item(:caption(Caption { text: "Hi" }), :page(0)),
+    note_on(0),
     :remove_item(id),
     :move_item(id, :new_page),
     :remove_picture(lake()),
@@ -100,7 +95,7 @@ test "the choice ends when an item joins or leaves, or an arrangement is picked"
 
 test "only a picture that's alone can be set to fill its page, even in a file" {
   to = each(0, 3)
-  album = changed(book_filled_by(lake()), :add_item(:caption(Caption { text: "Hi" }), :page(to)))
+  album = changed(book_filled_by(lake()), note_on(to))
   for item in album.pages[album.page_index(to) else panic("it's there")].layout.items {
     expect changed(album, :fill_page(item.id, true)) fails Refusal.is_not_alone
   }

@@ -1,11 +1,11 @@
 // Crops that the family has moved, and what becomes of them as the album changes.
 import json
-import ../helpers { book_filled_by, book_of, lake, loose, loose_album, wide_lake }
+import ../helpers { book_filled_by, book_of, lake, loose, loose_album, note_on, wide_lake }
 import ./album { Album, Settings, read_album }
 import ./changes { Change, Refusal, changed }
 import ./crop_list { Entry, entries, to_csv }
 import ./crop_position { CropPosition, Step }
-import ./layout { Caption, Item, Layout }
+import ./layout { Item, Layout }
 import ./picture { Picture, Pixels }
 import ./planner
 import ./rect { Rect }
@@ -95,7 +95,7 @@ test "a setting stays with its item, whatever else is changed" {
     :move_item(item.id, :new_page),
     :move_item(item.id, :page(album.pages[1].id)),
     :remove_item(other.id),
-    :add_item(:caption(Caption { text: "Hi" }), :page(0)),
+    note_on(0),
     :arrange(0, offers[offers.size - 1]),
     :replan(0),
     :update_picture(lake(), lake().resized(3000, 4000).with_mark(0, 0, 10, 10)),
@@ -106,7 +106,7 @@ test "a setting stays with its item, whatever else is changed" {
 }
 
 test "a caption has no crop to move" {
-  album = changed(Album(), :add_item(:caption(Caption { text: "Hi" }), :page(0)))
+  album = changed(Album(), note_on(0))
   expect moved(album, across: 0) fails Refusal.is_gone
 }
 
