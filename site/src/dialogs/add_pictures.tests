@@ -1,7 +1,7 @@
 import codec
 import test_tabs { becomes_true, css }
-import ../helpers { csv_rows, open_simple_album, put }
-import ../rules/album { read_album }
+import ../helpers { csv_rows, open_saved, open_simple_album, put }
+import ../rules/album { Album, read_album }
 
 with test_tabs
 
@@ -84,4 +84,24 @@ test "a photo file is listed under its own name" {
   tab.click("Save a copy")
   album = read_album(tab.downloads()[0].text()) else panic("a copy can be opened")
   expect album.pictures[3].name == name
+}
+
+test "lines with signs, quotes and units are listed or refused, one after another" {
+  tab = open_saved(Album())
+  for (line, problem) in [
+    ("Sad :( 4032 x 3024", ""),
+    (`"Sad :(";4032;3024`, ""),
+    ("Pier (800 x 600 pixels)", ""),
+    (`"PIER",800,600`, "Line 1: there's already a picture with that name."),
+    (`"Bay, 2";1 200;800`, "Line 1: write each side as plain digits, such as 4032 x 3024."),
+    (`"Bay, 2",200,800`, ""),
+  ] {
+    tab.click("Add pictures")
+    tab.type(css("textarea"), line)
+    expect tab.texts(css("dialog p.danger")).join("") == problem
+    tab.click(if problem == "" { "Add 1 picture" } else { "Cancel" })
+  }
+
+  expect tab.texts(css(".picture-card strong")) == ["Sad", "Sad :(", "Pier", "Bay, 2"]
+  expect tab.texts(css(".pixels")) == ["4032 × 3024", "4032 × 3024", "800 × 600", "200 × 800"]
 }

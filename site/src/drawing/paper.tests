@@ -36,3 +36,11 @@ test "a long note in Chinese takes several lines, and isn't flagged" {
   expect lines.size > 2 and lines.join("") == text
   expect tab.count(css(".check-cramped")) == 0
 }
+
+test "a title breaks at a space, but is split and flagged if that's a no-break space" {
+  (space, lengths, flags) = each((" ", [30, 30], 0), ("\u{a0}", [55, 6], 1))
+  tab = open_saved(Album())
+  add_caption(tab, "W".repeat(30) + space + "W".repeat(30), style: "Title")
+  expect tab.texts(css("#paper text")).map(line => line.char_count()) == lengths
+  expect tab.count(css("#paper .flag", text: "Doesn't fit")) == flags
+}

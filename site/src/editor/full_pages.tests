@@ -1,6 +1,10 @@
 // Filling a page, as it's chosen and shown in Arrange.
 import test_tabs { css, role }
-import ../helpers { add_caption, book_filled_by, book_of, lake, open_saved, prints }
+import ../helpers {
+  add_caption, album_with_page_of, book_filled_by, book_of, csv_rows, lake, open_saved, prints,
+}
+import ../rules/changes { changed }
+import ../rules/picture { Picture }
 import ../rules/rect { Rect }
 
 with test_tabs
@@ -81,4 +85,20 @@ test "a mark that would leave some of the page blank is given as the reason" {
   tab = open_saved(book_filled_by(lake(mark: Rect { x: 900, y: 1000, width: 4121, height: 2000 })))
   expect tab.texts(css(".check span"))
     == ["Can't fill the page: keeping all of its marked area would leave some of the page blank."]
+}
+
+test "a print's flags are in one order on the page, in its details and in the printer's file" {
+  scan = Picture { id: 0, name: "Scan", width: 1500, height: 1000 }.with_mark(0, 0, 300, 300)
+  tab = open_saved(changed(album_with_page_of([scan]), :add_item(:picture(1), :new_page)))
+  tab.click("1A: Scan")
+  tab.click("Fill the page")
+  expect tab.texts(css("#paper .flag")) == ["139 dpi", "Repeat", "Can't fill"]
+  expect tab.texts(css(".inspector .danger")) == [
+    "Prints at 139 dpi, below your 300. It's sharp up to 125 mm wide.",
+    "Used twice, on pages 1 and 2.",
+    "Can't fill the page: its marked area would be too near the edge, outside the safe area.",
+  ]
+  expect csv_rows(tab)[0]
+    == "1,1A,Scan,1500,1000,0,0,1479,1000,14.00,14.06,269.00,181.88,139,"
+      + "Coarse and repeat and can't fill,297.00,210.00,0.00,"
 }

@@ -135,3 +135,12 @@ test "no column is cut off, on a laptop or across a sheet of letter paper" {
     expect not tab.overflows_horizontally(css("td"))
   }
 }
+
+test "the file is in page order, however the table is sorted" {
+  tab = open_tab("/")
+  tab.click(role(:tab, "Crop list"))
+  tab.click(role(:button, "Picture"))
+  expect csv_rows(tab)[..3].map(row => row.first_bytes(4)) == ["1,1B", "1,1C", "1,1D"]
+  expect tab.texts(css("td.name"))[..3]
+    == ["All of us at the beach", "Along the ridge", "Birthday cake"]
+}
