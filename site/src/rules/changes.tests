@@ -1,6 +1,7 @@
 import json
 import ./album { read_album }
 import ./layout { max_items }
+import ./moves { Move, change_for }
 
 // The pictures' ids count from 1, and the one page's id is 0.
 fn album_of(count: Size) -> Album {
@@ -73,51 +74,29 @@ test "rewriting a caption never replaces a picture" {
   expect changed(album, :rewrite_caption(id, was, now)) fails Refusal.is_gone
 }
 
-type Move =
-  | add
-  | add_to_new_page
-  | move
-  | swap
-  | take_off
-  | unlist
-  | star
-  | reorder
-  | tear_out
-  | fill
-
-fn change_for(album: Album, move: Move, first: u8, second: u8) -> Change? {
-  items = album.pages.flat_map(page => page.layout.items)
-  picture = try album.pictures.get(first % max(album.pictures.size, 1))
-  page = album.pages[second % album.pages.size]
-  item_id = items.get(first % max(items.size, 1))?.id
-  match move {
-    :add => :add_item(:picture(picture.id), :page(page.id))
-    :add_to_new_page => :add_item(:caption(Caption { text: "Hello" }), :new_page)
-    :move => :move_item(try item_id, :page(page.id))
-    :swap => :swap_items(try item_id, items[second % items.size].id)
-    :take_off => :remove_item(try item_id)
-    :unlist => :remove_picture(picture)
-    :star => :update_picture(picture, Picture { ..picture, is_favorite: true })
-    :reorder => :move_page(page.id, first)
-    :tear_out => :remove_page(page.id)
-    :fill => :place_the_rest
-  }
-}
-
 fn item_ids(album: Album) -> List<Int> {
   album.pages.flat_map(page => page.layout.items.map(item => item.id)).sorted()
 }
 
+// These mostly add, move and remove things, so a long run of them builds a large album.
+type Rearranging = Move
+  where it is :add_picture | :add_caption | :move | :swap | :take_off | :unlist | :star | :send_far
+    | :tear_out | :place_the_rest
+
 test "whatever is done, the album reads back, and only removing loses an item" (
-  moves: List<(Move, u8, u8)>,
+  moves: List<(Rearranging, u8, u8)>,
 ) {
   var album = changed(album_of(5), :place_the_rest)
   for (move, first, second) in moves {
     change = change_for(album, move, first, second) else continue
     after = changed(album, change) catch _ { continue }
     expect read_album(json.encode(after)) == after
-    if move is :move | :swap | :star | :reorder { expect item_ids(after) == item_ids(album) }
-    if move is :add | :add_to_new_page { expect item_ids(after).size == item_ids(album).size + 1 }
+    if move is :add_picture | :add_caption {
+      expect item_ids(after).size == item_ids(album).size + 1
+    } else if move is not :take_off | :unlist | :tear_out | :place_the_rest {
+      expect item_ids(after) == item_ids(album)
+    }
+
     album = after
   }
 }
