@@ -1,4 +1,8 @@
-// Offers arrangements for a page. The search sketches divisions, and each is then tuned.
+// Offers arrangements for a page. The search sketches divisions, each is tuned, and the judge ranks
+// them. The best few that look different are offered, and two more may follow them: a sharp one if
+// they all print coarsely, and a light one if they all crop heavily.
+//
+// The same tuning mends a page that the planner chose, once two of its items are swapped.
 import ./division { Share, whole }
 import ./judge { Piece }
 import ./layout { Item, Layout, max_items }
@@ -12,6 +16,17 @@ const sketches_to_tune = 12
 const tuning_steps: List<Int> = [1200, 400, 120, 40]
 pub const least_share = 500
 
+// Tuning leaves a block at least this much of each side, so that it can't dwindle to nothing.
+const least_block_share = whole / 5
+
+// A coarse arrangement shrinks to this percentage of each side at a time. The steps are small so
+// that it stops at nearly the largest size that's sharp.
+const sharpening_percent = 98
+
+// A swap may add this much misfit before the cuts move, which is about the cost of cropping an
+// eighth from one picture. So pictures of much the same shape trade places, and nothing else moves.
+const swap_tolerance = 0.15
+
 // Two arrangements look the same if the sides of their cells differ by less than this.
 const unnoticed = 12 * millimeter
 
@@ -24,7 +39,7 @@ type Trial { layout: Layout, pieces: List<Piece>, cost: F64 }
 
 type Dial = cut(Int) | width | height | size
 
-// The best arrangements that were found, with the best first.
+// The arrangements to choose from, with the best first.
 pub fn offers(brief: Brief) -> List<Layout> {
   claim every offer in result { is_permutation(offer.items, brief.items) }
   claim result.is_empty() == brief.items.is_empty()
@@ -40,6 +55,8 @@ pub fn offers(brief: Brief) -> List<Layout> {
   found
 }
 
+// Each extra is only added if none of the offers before it will do. The sharp one goes first, since
+// it may be light as well.
 fn best_layouts(brief: Brief) -> List<Layout> {
   proved require not brief.items.is_empty()
   claim not result.is_empty()
@@ -49,34 +66,42 @@ fn best_layouts(brief: Brief) -> List<Layout> {
     Layout { items: sketch.order.map(index => brief.items[index]), cuts: sketch.cuts }
   })
 
-  var trials = List<Trial>()
-  for layout in sketched {
-    rough = Trial(layout, brief)
-    cuts = cut_dials(rough.layout)
-    filled = rough.tuned(cuts, setup)
-    roomy = filled.tuned([Dial.width, Dial.height, Dial.size] + cuts, setup)
-    trials.extend([filled, roomy])
+  var chosen = varied(tuned_and_ranked(sketched, brief), setup)
+  if sharp_extra(chosen, setup) is some(sharp) { add_extra(edit chosen, sharp, setup) }
+  if light_extra(chosen, sketched, brief) is some(light) { add_extra(edit chosen, light, setup) }
+  chosen.map(trial => trial.layout)
+}
+
+// An extra goes last. If there are six offers already, the sixth makes room, unless it's sharp. It
+// may then be the only one that is, so the fifth goes instead.
+fn add_extra(edit chosen: List<Trial>, take extra: Trial, setup: Setup) {
+  if chosen.size == max_offers {
+    last = max_offers - 1
+    leaving = if chosen[last].is_sharp(setup) { last - 1 } else { last }
+    _ = chosen.remove(leaving)
   }
 
+  chosen.push(extra)
+}
+
+// Each sketch is tuned twice: out to the margins, and then free to leave some paper blank.
+fn tuned_and_ranked(sketched: [Layout], brief: Brief) -> List<Trial> {
+  claim result.is_empty() == sketched.is_empty()
+
+  setup = brief.setup
+  var trials = List<Trial>()
+  for layout in sketched {
+    cuts = cut_dials(layout)
+    to_margins = Trial(layout, brief).tuned(cuts, setup)
+    roomy = to_margins.tuned([Dial.width, Dial.height, Dial.size] + cuts, setup)
+    trials.extend([to_margins, roomy])
+  }
+
+  // A favorite's room wins over a caption's, so that's asked for first.
   prefer(edit trials, trial => trial.is_fair(setup))
   prefer(edit trials, trial => trial.fits(setup))
   trials.sort_with((a, b) => a.cost < b.cost)
-  var chosen = varied(trials, setup)
-  if sharp_alternative(chosen, setup) is some(sharp) {
-    chosen.truncate(max_offers - 1)
-    chosen.push(sharp)
-  }
-
-  if light_alternative(chosen, sketched, brief) is some(light) {
-    // The last offer makes room, unless it's sharp, since it may be the only one that is.
-    if chosen.size == max_offers {
-      _ = chosen.remove(max_offers - if chosen[max_offers - 1].is_sharp(setup) { 2 } else { 1 })
-    }
-
-    chosen.push(light)
-  }
-
-  chosen.map(trial => trial.layout)
+  trials
 }
 
 // Keeps only the good ones, unless there are none.
@@ -99,33 +124,10 @@ fn Trial.crops_lightly(self, setup: Setup) -> Bool {
   judge.all_crop_lightly(@pieces, @layout.cells(setup))
 }
 
-// If each of them takes a lot from some picture, the best arrangement that crops next to nothing.
-// That's only for a page of ordinary pictures, since it leaves no say in who gets how much room.
-fn light_alternative(chosen: [Trial], sketched: [Layout], brief: Brief) -> Trial? {
-  setup = brief.setup
-  if ordinary_aspects(brief.pieces).size < brief.pieces.size { return none }
-  if chosen.any(trial => trial.crops_lightly(setup)) { return none }
-  grids = uncropped.grids(brief.items.size).map(cuts => Layout { items: brief.items, cuts })
-  trials = (sketched + grids).map(layout => {
-    Trial(uncropped.fitted(layout, ordinary_aspects(Trial(layout, brief).pieces), setup), brief)
-  })
-
-  trials.filter(trial => trial.crops_lightly(setup)).min_by(trial => trial.cost)
-}
-
-// The shape of each picture that's from 1:2 to 2:1, and isn't a favorite.
-fn ordinary_aspects(pieces: [Piece]) -> List<F64> {
-  pieces.filter_map(piece => {
-    :picture(picture) = piece else return none
-    if picture.is_favorite or not (0.5 <= picture.aspect() <= 2.0) { return none }
-    picture.aspect()
-  })
-}
-
-// If they're all coarse, the best one that can be made sharp.
-fn sharp_alternative(ranked: [Trial], setup: Setup) -> Trial? {
-  if ranked.any(trial => trial.is_sharp(setup)) { return none }
-  for trial in ranked {
+// If the offers are all coarse, the best of them that can be made sharp.
+fn sharp_extra(chosen: [Trial], setup: Setup) -> Trial? {
+  if chosen.any(trial => trial.is_sharp(setup)) { return none }
+  for trial in chosen {
     if trial.sharpened(setup) is some(sharp) { return sharp }
   }
 
@@ -136,8 +138,8 @@ fn sharp_alternative(ranked: [Trial], setup: Setup) -> Trial? {
 fn Trial.sharpened(self, setup: Setup) -> Trial? {
   var trial = self
   while not trial.is_sharp(setup) {
-    trial.layout.width = trial.layout.width * 49 / 50
-    trial.layout.height = trial.layout.height * 49 / 50
+    trial.layout.width = trial.layout.width * sharpening_percent / 100
+    trial.layout.height = trial.layout.height * sharpening_percent / 100
     trial.cost = cost_of(trial.layout, @pieces, setup)
 
     // The gaps don't shrink, so the cells shrink unevenly, which can cost a favorite its lead.
@@ -146,6 +148,31 @@ fn Trial.sharpened(self, setup: Setup) -> Trial? {
   }
 
   trial
+}
+
+// If each offer takes a lot from some picture, the best arrangement that crops next to nothing.
+// That's only for a page of ordinary pictures, since it leaves no say in who gets how much room.
+fn light_extra(chosen: [Trial], sketched: [Layout], brief: Brief) -> Trial? {
+  setup = brief.setup
+  if not brief.pieces.all(is_ordinary) { return none }
+  if chosen.any(trial => trial.crops_lightly(setup)) { return none }
+  grids = uncropped.grids(brief.items.size).map(cuts => Layout { items: brief.items, cuts })
+  trials = (sketched + grids).map(layout => {
+    aspects = Trial(layout, brief).pieces.map(aspect_of)
+    Trial(uncropped.fitted(layout, aspects, setup), brief)
+  })
+
+  trials.filter(trial => trial.crops_lightly(setup)).min_by(trial => trial.cost)
+}
+
+// A picture that's from 1:2 to 2:1, and isn't a favorite.
+fn is_ordinary(piece: Piece) -> Bool {
+  piece is :picture(picture) and not picture.is_favorite and 0.5 <= picture.aspect() <= 2.0
+}
+
+fn aspect_of(piece: Piece) -> F64 {
+  :picture(picture) = piece else panic("an ordinary piece is a picture")
+  picture.aspect()
 }
 
 // Leaves out what looks like an earlier arrangement, and what's far worse than the best. It's more
@@ -217,9 +244,12 @@ fn turned(take layout: Layout, dial: Dial, step: Int) -> Layout {
     layout.cuts[index].share = nudged(layout.cuts[index].share, step)
   }
 
-  if dial is :width | :size { layout.width = (layout.width + step).clamp(whole / 5, whole) }
+  if dial is :width | :size {
+    layout.width = (layout.width + step).clamp(least_block_share, whole)
+  }
+
   if dial is :height | :size {
-    layout.height = (layout.height + step).clamp(whole / 5, whole)
+    layout.height = (layout.height + step).clamp(least_block_share, whole)
   }
 
   layout
@@ -230,14 +260,16 @@ pub fn nudged(share: Share, step: Int) -> Share {
   (share + step).clamp(least_share, whole - least_share)
 }
 
-// Two items trade cells. The cuts stay where they are, unless the cells suit them much worse.
+// Two items trade cells on a page that the planner chose. The cuts stay where they are, unless the
+// cells suit them much worse. A page that's arranged by hand never comes here, since a swap mustn't
+// move its cuts.
 pub fn swapped(layout: Layout, first: Int, second: Int, brief: Brief) -> Layout {
   claim is_permutation(result.items, layout.items)
 
   var traded = layout
   traded.items.swap(first, second)
   (before, after) = (Trial(layout, brief), Trial(traded, brief))
-  if after.misfit(brief.setup) < before.misfit(brief.setup) + 0.15 { return after.layout }
+  if after.misfit(brief.setup) < before.misfit(brief.setup) + swap_tolerance { return after.layout }
   after.tuned(cut_dials(layout), brief.setup).layout
 }
 
