@@ -14,7 +14,7 @@ pub const whatsapp_names: List<Text> =
 pub const wide_names: List<Text> = List.filled_by(9, index => "{"W".repeat(59)}{index + 1}")
 
 // An album whose figures can be worked out by hand. Its one page is empty, and has 200 mm each way
-// inside its margins. Bay and Scan each fill half of that exactly, and Gran fills all of it.
+// inside its margins. Bay and Scan each cover half of that exactly, and Gran covers all of it.
 pub fn open_simple_album(paper: Paper = :small_square) -> BrowserTab {
   blank = Album { ..Album(), setup: Setup { paper, margin_mm: 5, gap_mm: 0 } }
   mark = Rect { x: 3000, y: 200, width: 800, height: 600 }

@@ -83,11 +83,11 @@ test "an album that an earlier version saved is opened, and goes on from there" 
 test "the last id can be used, and then whatever needs another is refused, with a message" {
   tab = open_saved(Album { ..sample, next_id: 281_474_976_710_654 })
   put(tab, ["Picnic"])
-  full = saved_album(tab)
-  expect full.next_id == 281_474_976_710_655
+  out_of_ids = saved_album(tab)
+  expect out_of_ids.next_id == 281_474_976_710_655
   tab.click(each("New page", "Put Picnic on this page", "Make pages for 3 unused pictures"))
   expect tab.is_visible("That would make the album unreadable, so it wasn't done.")
-  expect saved_album(tab) == full
+  expect saved_album(tab) == out_of_ids
   tab.click("Undo")
   expect saved_album(tab).pages == sample.pages and tab.is_disabled("Undo")
 }

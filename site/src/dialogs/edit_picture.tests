@@ -3,7 +3,7 @@ import ../helpers { open_simple_album, prints, put }
 
 with test_tabs
 
-// Bay fills a square page, so half of it is cropped away.
+// Bay covers a square cell, so half of it is cropped away.
 fn edit_bay() -> BrowserTab {
   tab = open_simple_album()
   put(tab, ["Bay"])

@@ -26,7 +26,7 @@ fn percent_of(length: Int, side: PageLength) -> F64 { 100.0 * in_mm(length) / F6
 pub view FlagBadges(sheet: Sheet) {
   for slot in sheet.slots {
     <Over class="flags" area={slot.extent()} size={sheet.size}>
-      if slot.filling is :print(print) {
+      if slot.artwork is :print(print) {
         if print.is_coarse {
           <span class="flag"><Icon name={icons.triangle_alert}/>"{print.placement.dpi()} dpi"</span>
         }

@@ -12,12 +12,12 @@ pub view SheetDrawing(sheet: Sheet, shows_marks: Bool = false) {
     aria-hidden="true"
   >
     for slot in sheet.slots {
-      match slot.filling {
+      match slot.artwork {
         :print(print) => <Cropped placement={print.placement} shows_mark={shows_marks}/>
         :lettering(lettering) => <Lines lettering={lettering} cell={slot.cell}/>
       }
     }
-    if shows_marks and sheet.full_page is some(full) { <SafeArea area={full.safe_area}/> }
+    if shows_marks and sheet.filled_page is some(filled) { <SafeArea area={filled.safe_area}/> }
   </svg>
 }
 

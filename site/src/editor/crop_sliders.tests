@@ -125,7 +125,7 @@ test "the details say when the marked area stops a crop" {
   expect note(tab) == "It stops here, to keep the marked area."
 }
 
-test "a full page is moved as far as is safe, and goes on filling the page" {
+test "a filled page is moved as far as is safe, and goes on filling the page" {
   tab = open_selected(book_filled_by(lake(mark: Rect { x: 1200, y: 900, width: 600, height: 9 })))
   tab.type("Across", "10")
   expect prints(tab) == ["188 0 4120 4120 at -3 -3 206 206"] and note(tab) == ""

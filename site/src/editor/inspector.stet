@@ -14,7 +14,7 @@ import ./seams
 pub view Inspector(slot: Slot) {
   <section class="inspector" aria-label="Selected item">
     <header>
-      if slot.filling is :print(_) {
+      if slot.artwork is :print(_) {
         <h2><PictureName name={slot.name()}/></h2>
       } else {
         <h2 class="words">{slot.name()}</h2>
@@ -26,14 +26,14 @@ pub view Inspector(slot: Slot) {
     for flag in slot.flags() {
       <p class="danger">{explain_flag(flag, slot, session.album)}</p>
     }
-    if slot.filling is :print(print) {
+    if slot.artwork is :print(print) {
       <Facts placed={print.placement}/>
       <FillSwitch item_id={slot.id}/>
       <CropSliders key={slot.id} item_id={slot.id} sheet={seams.shown_sheet}/>
     }
     <div class="actions">
       <button class="small" on.click={dialogs.open_item(slot.id)}>
-        if slot.filling is :print(_) { "Mark area…" } else { "Edit words…" }
+        if slot.artwork is :print(_) { "Mark area…" } else { "Edit words…" }
       </button>
       <SwapMenu item_id={slot.id}/>
       <MoveMenu item_id={slot.id}/>
@@ -70,8 +70,8 @@ view FillSwitch(item_id: Int) {
   </label>
   if not @is_alone {
     <p class="muted">{session.explain(:is_not_alone)}</p>
-  } else if session.open_sheet.full_page is some(full) and full.bleed > 0 {
-    <p class="muted">"These figures count {in_mm(full.bleed)} mm of bleed on each side."</p>
+  } else if session.open_sheet.filled_page is some(filled) and filled.bleed > 0 {
+    <p class="muted">"These figures count {in_mm(filled.bleed)} mm of bleed on each side."</p>
   }
 }
 

@@ -11,7 +11,7 @@ import ../rules/rect { Rect }
 
 with test_tabs
 
-// Page 1 has Bay above Scan, Bay fills page 2, and Gran fills page 3.
+// Page 1 has Bay above Scan. Bay is alone on page 2, and Gran on page 3, both out to the margins.
 fn open_crop_list() -> BrowserTab {
   tab = open_simple_album()
   put(tab, ["Bay", "Scan"])
@@ -88,7 +88,7 @@ test "a bound page's row follows its side" {
     == "2,2A,Pier,3240,3440,0,0,3240,3440,14.00,14.00,162.00,172.00,508,,200.00,200.00,0.00,Left"
 }
 
-test "a full page's row has its bleed, in the file, on screen and in print" {
+test "a filled page's row has its bleed, in the file, on screen and in print" {
   tab = open_saved(book_filled_by(lake()))
   expect csv_rows(tab)[0]
     == "1,1A,Lake,6000,4120,940,0,4120,4120,-3.00,-3.00,206.00,206.00,508,,200.00,200.00,3.00,Right"

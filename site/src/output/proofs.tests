@@ -88,7 +88,7 @@ test "a book's proofs are in facing pairs, and each says which side it's on" {
   }
 }
 
-test "a full page's proof shows its bleed outside the trim marks, at true size" {
+test "a filled page's proof shows its bleed outside the trim marks, at true size" {
   tab = open_saved(book_filled_by(lake()))
   tab.click(role(:tab, "Proofs"))
   expect prints(tab, within: ".proof") == ["940 0 4120 4120 at -3 -3 206 206"]

@@ -40,6 +40,7 @@ pub fn Album.new() -> Album {
 
 pub fn Album.settings(self) -> Settings { Settings { title: @title, setup: @setup } }
 
+// A full page has no room for another item. One whose picture runs out to its edges is filled.
 pub fn Page.is_full(self) -> Bool { @layout.items.size == max_items }
 
 pub fn Album.picture(self, id: Int) -> Picture? {

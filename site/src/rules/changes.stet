@@ -6,7 +6,8 @@ import ./picture { Picture }
 import ./planner
 import ./setup { Setup }
 
-// Pages that are filled automatically take turns at holding this many pictures, for variety.
+// The pages that are made for unused pictures take turns at holding this many pictures, for
+// variety.
 const page_rhythm: List<Int> = [3, 5, 4]
 
 pub type Destination = page(id: Int) | new_page
@@ -386,7 +387,7 @@ fn remove_page(edit album: Album, id: Int) {
   if album.pages.is_empty() { _ = add_page(edit album) }
 }
 
-// Empty pages are filled before any are added.
+// Empty pages are used before any are added.
 fn place_the_rest(edit album: Album) {
   claim keeps_items(old album, album)
   claim if (old album).lists_all() { album.lists_all() }

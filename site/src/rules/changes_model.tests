@@ -177,7 +177,7 @@ fn opening_album() -> Album {
 
 // Returns none if the change is refused.
 fn checked(before: Album, change: Change) -> Album? {
-  if change is :place_the_rest { return checked_filling(before) }
+  if change is :place_the_rest { return checked_placing_the_rest(before) }
   var model = model_of(before, before.next_id)
   model.apply(change) catch refusal {
     _ = changed(before, change) catch actual {
@@ -194,7 +194,7 @@ fn checked(before: Album, change: Change) -> Album? {
 }
 
 // Each unused picture is placed once, in order, and what was there before is left alone.
-fn checked_filling(before: Album) -> Album {
+fn checked_placing_the_rest(before: Album) -> Album {
   after = changed(before, :place_the_rest)
   had = before.pages.flat_map(page => page.layout.items.map(item => item.content))
   unused = before.pictures.map(it => Content.picture(it.id)).filter(it => not had.has(it))

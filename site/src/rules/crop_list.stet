@@ -34,7 +34,7 @@ pub data Entry is fields.Fields {
 
 // Each figure in the row is that of the slot's own print.
 spec fn describes(row: Entry, slot: Slot, sheet: Sheet) -> Bool {
-  :print(print) = slot.filling else return false
+  :print(print) = slot.artwork else return false
   (picture, crop, frame) = (print.placement.picture, print.placement.crop, print.placement.frame)
   row.page == sheet.number
     and row.label == slot.label
@@ -45,25 +45,25 @@ spec fn describes(row: Entry, slot: Slot, sheet: Sheet) -> Bool {
     and (frame.width == 0 or row.dpi == crop.width * 25_400_000 / frame.width)
     and row.flags == slot.flags()
     and row.page_size == sheet.size
-    and row.bleed == (if sheet.full_page is some(full) { full.bleed } else { 0 })
+    and row.bleed == (if sheet.filled_page is some(filled) { filled.bleed } else { 0 })
     and row.side == sheet.side
 }
 
 // A row for each of the sheet's prints, in order.
 pub fn entries(sheet: Sheet) -> List<Entry> {
-  claim result.size == sheet.slots.count(slot => slot.filling is :print(_))
-  claim every index, slot in sheet.slots.filter(slot => slot.filling is :print(_)) {
+  claim result.size == sheet.slots.count(slot => slot.artwork is :print(_))
+  claim every index, slot in sheet.slots.filter(slot => slot.artwork is :print(_)) {
     describes(result[index], slot, sheet)
   }
 
   var found = List<Entry>()
   for done, slot in sheet.slots {
-    invariant found.size == sheet.slots[..done].count(it => it.filling is :print(_))
-    invariant every index, earlier in sheet.slots[..done].filter(it => it.filling is :print(_)) {
+    invariant found.size == sheet.slots[..done].count(it => it.artwork is :print(_))
+    invariant every index, earlier in sheet.slots[..done].filter(it => it.artwork is :print(_)) {
       describes(found[index], earlier, sheet)
     }
 
-    if slot.filling is :print(print) { found.push(entry(sheet, slot, print.placement)) }
+    if slot.artwork is :print(print) { found.push(entry(sheet, slot, print.placement)) }
   }
 
   found

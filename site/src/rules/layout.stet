@@ -77,7 +77,7 @@ pub fn Layout.seams(self, setup: Setup, number: Int) -> List<Seam> {
   division.seams(@cuts, @block(setup, number), setup.gap())
 }
 
-test "a block that doesn't fill the page is centered on it" {
+test "a block that doesn't reach the margins is centered on the page" {
   layout = Layout { items: [Item { id: 1, content: :picture(1) }], height: 5000 }
   expect layout.cells(Setup { paper: :small_square, margin_mm: 5 })
     == [Rect { x: 5_000_000, y: 55_000_000, width: 200_000_000, height: 100_000_000 }]

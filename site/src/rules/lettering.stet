@@ -87,7 +87,7 @@ fn needs_no_spaces(sign: Char) -> Bool {
       | :tibetan
 }
 
-// The square millimeters that the words cover at their full size.
+// The square millimeters that the words cover at their largest size.
 pub fn Wording.area(self) -> F64 {
   em = F64(sizes_in_points(@style).1) * mm_per_point
   @words.sum(word => word.width + word.lead) * line_spacing * em * em

@@ -5,7 +5,7 @@ fn letter(text: Str, width_mm: u8, height_mm: u8, style: CaptionStyle = :note) -
   Wording(Caption { text, style }).letter(cell)
 }
 
-test "a caption with plenty of room is one line at full size" {
+test "a caption with plenty of room is one line at the largest size" {
   text = "A day at the beach"
   expect letter(text, 200, 50, style: :title)
     == Lettering { text, lines: [text], points: 32, style: :title, fits: true }

@@ -54,7 +54,7 @@ test "a setting is a share of what's cropped away, and waits while nothing is" {
   expect crop(with_page_width(widest, 200)).x == 500
 }
 
-test "a full page's crop moves, and it still fills the page" {
+test "a filled page's crop moves, and it still fills the page" {
   album = changed(loose_album(Picture { ..lake(), name: "Bay" }), :fill_page(2, true))
   expect csv_row(moved(album, across: 10))
     == "1,1A,Bay,6000,4120,188,0,4120,4120,-3.00,-3.00,206.00,206.00,508,,200.00,200.00,3.00,"
@@ -71,7 +71,7 @@ test "a marked picture's crop moves too, and goes on from a mark's edge once tha
 }
 
 // The safe area starts 160 pixels into the print, or 360 by the spine.
-test "a full page's mark stays in the safe area, on either side of a book" {
+test "a filled page's mark stays in the safe area, on either side of a book" {
   right = book_filled_by(lake(mark: Rect { x: 1200, y: 1000, width: 3000, height: 2000 }))
   left = changed(right, :move_page(0, 1))
   (across, on_right, on_left) = each((0, 240, 440), (25, 470, 470), (100, 840, 1040))

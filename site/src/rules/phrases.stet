@@ -28,7 +28,7 @@ fn series(numbers: [Int]) -> Text {
 }
 
 pub fn explain_flag(flag: Flag, slot: Slot, album: Album) -> Text {
-  :print(print) = slot.filling else return "This caption doesn't fit its space."
+  :print(print) = slot.artwork else return "This caption doesn't fit its space."
   if flag == :cramped { return "This picture has no room. Pick another arrangement." }
   if flag == :cannot_fill and print.hindrance is some(hindrance) {
     return "{flag.label} the page: {explain_hindrance(hindrance, album.setup.is_bound)}"

@@ -7,7 +7,7 @@ fn landscape(mark: Rect? = none) -> Picture {
   Picture { id: 1, name: "Beach", width: 3000, height: 2000, mark }
 }
 
-test "an unmarked picture is cropped evenly, and fills its cell" {
+test "an unmarked picture is cropped evenly, and covers its cell" {
   placed = place(landscape(), square)
   expect placed.crop == Rect { x: 500, y: 0, width: 2000, height: 2000 }
   expect placed.frame == square
@@ -111,7 +111,7 @@ test "a crop that has closed in on the marked area can't move" {
   expect placed.moved_to(CropPosition { across: each(0, 100) }) == placed
 }
 
-test "on a full page, it stops sooner, where the mark would leave the safe area" {
+test "on a filled page, it stops sooner, where the mark would leave the safe area" {
   (across, x) = each((0, 300), (31, 310), (49, 490), (51, 500), (100, 500))
   picture = landscape(mark: Rect { x: 800, y: 100, width: 1400, height: 10 })
   expect place_safely(picture, square, safe, position: CropPosition { across }).crop.x == x

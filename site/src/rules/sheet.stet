@@ -22,28 +22,29 @@ pub data Print {
   hindrance: Hindrance? = none,
 }
 
-pub type Filling = print(Print) | lettering(Lettering)
+// What's printed in a slot.
+pub type Artwork = print(Print) | lettering(Lettering)
 
 // `id` is the item's. The label, such as "2B", ties a proof to the crop list.
-pub data Slot { key id: Int, label: Text, cell: Rect, filling: Filling }
+pub data Slot { key id: Int, label: Text, cell: Rect, artwork: Artwork }
 
-pub data FullPage { bleed: Length, safe_area: Rect }
+pub data FilledPage { bleed: Length, safe_area: Rect }
 
-// `id` is the page's. It has `full_page` just while a picture does fill it.
+// `id` is the page's. It has `filled_page` just while a picture does fill it.
 pub data Sheet {
   key id: Int,
   number: Int,
   size: PageSize,
   side: Side?,
   slots: List<Slot>,
-  full_page: FullPage? = none,
+  filled_page: FilledPage? = none,
 }
 
 // The slot shows the item's own picture, inside its cell, with just the flags that it should have.
 spec fn is_true_to(slot: Slot, item: Item, album: Album) -> Bool {
   if slot.id != item.id { return false }
-  :picture(id) = item.content else return slot.filling is :lettering(_)
-  :print(print) = slot.filling else return false
+  :picture(id) = item.content else return slot.artwork is :lettering(_)
+  :print(print) = slot.artwork else return false
   (crop, frame) = (print.placement.crop, print.placement.frame)
   uses = album.pages.sum(page => page.layout.items.count(other => other.content == :picture(id)))
   album.pictures.has(print.placement.picture)
@@ -79,7 +80,7 @@ spec fn shows(sheet: Sheet, page: Page, album: Album) -> Bool {
 // margins, unless a picture fills the page.
 spec fn is_tidy(sheet: Sheet, setup: Setup) -> Bool {
   sheet.size == setup.size() and every later, slot in sheet.slots {
-    (sheet.full_page is not none or is_inside_margins(slot.cell, setup, sheet.number))
+    (sheet.filled_page is not none or is_inside_margins(slot.cell, setup, sheet.number))
       and every earlier in 0..later { comes_before(sheet.slots[earlier].cell, slot.cell) }
   }
 }
@@ -87,7 +88,7 @@ spec fn is_tidy(sheet: Sheet, setup: Setup) -> Bool {
 // Nothing that matters can be trimmed off, or lost in the spine.
 spec fn keeps_marks_safe(sheet: Sheet, setup: Setup) -> Bool {
   every slot in sheet.slots {
-    if slot.filling is :print(print) and print.placement.picture.mark is some(mark) {
+    if slot.artwork is :print(print) and print.placement.picture.mark is some(mark) {
       is_safe(mark, print.placement, setup, sheet.number)
     }
   }
@@ -112,16 +113,16 @@ proof fn margins_keep_mark_safe(placed: Placement, cell: Rect, setup: Setup, num
 // hindrance, and all the space inside the margins.
 spec fn fills_as_chosen(sheet: Sheet, page: Page, setup: Setup) -> Bool {
   if not page.should_fill {
-    return sheet.full_page is none and every slot in sheet.slots {
-      if slot.filling is :print(print) { print.hindrance is none }
+    return sheet.filled_page is none and every slot in sheet.slots {
+      if slot.artwork is :print(print) { print.hindrance is none }
     }
   }
 
   [slot] = sheet.slots else return false
-  :print(print) = slot.filling else return false
+  :print(print) = slot.artwork else return false
   (picture, safe_area) = (print.placement.picture, setup.safe_area(sheet.number))
   if can_place_safely(picture, setup.with_bleed(), safe_area) {
-    sheet.full_page == FullPage { bleed: setup.bleed_mm * 1_000_000, safe_area }
+    sheet.filled_page == FilledPage { bleed: setup.bleed_mm * 1_000_000, safe_area }
       and print.hindrance is none
       and slot.cell == setup.with_bleed()
       and is_slid_into(
@@ -131,7 +132,7 @@ spec fn fills_as_chosen(sheet: Sheet, page: Page, setup: Setup) -> Bool {
         safe_area,
       )
   } else {
-    sheet.full_page is none
+    sheet.filled_page is none
       and print.hindrance is not none
       and slot.cell == setup.printable(sheet.number)
   }
@@ -140,8 +141,8 @@ spec fn fills_as_chosen(sheet: Sheet, page: Page, setup: Setup) -> Bool {
 // Unless it fills its page, a print is the usual one for its cell, with the crop where its own item
 // has it.
 spec fn crops_as_set(sheet: Sheet, page: Page) -> Bool {
-  sheet.full_page is not none or every index, slot in sheet.slots {
-    if slot.filling is :print(print) {
+  sheet.filled_page is not none or every index, slot in sheet.slots {
+    if slot.artwork is :print(print) {
       index < page.layout.items.size
         and is_moved_to(
           print.placement,
@@ -152,11 +153,11 @@ spec fn crops_as_set(sheet: Sheet, page: Page) -> Bool {
   }
 }
 
-// A full page is blank only where rounding to whole pixels has to leave it so.
+// A filled page is blank only where rounding to whole pixels has to leave it so.
 spec fn covers_its_cell(sheet: Sheet) -> Bool {
-  if sheet.full_page is none { return true }
+  if sheet.filled_page is none { return true }
   [slot] = sheet.slots else return false
-  :print(print) = slot.filling else return false
+  :print(print) = slot.artwork else return false
   (cell, crop, frame) = (slot.cell, print.placement.crop, print.placement.frame)
   cell.height - frame.height <= cell.height / crop.width + crop.height
     and cell.width - frame.width <= cell.width / crop.height + crop.width
@@ -187,15 +188,15 @@ pub fn sheet(album: Album, page: Page, number: Int) -> Sheet {
   cells = page.layout.cells(album.setup, number)
   slots = List.filled_by(cells.size, index => {
     (item, cell) = (page.layout.items[index], cells[index])
-    Slot { id: item.id, label: label(number, index), cell, filling: fill(album, item, cell) }
+    Slot { id: item.id, label: label(number, index), cell, artwork: artwork(album, item, cell) }
   })
 
   prove every slot in slots {
-    if slot.filling is :print(print) and print.placement.picture.mark is some(mark) {
+    if slot.artwork is :print(print) and print.placement.picture.mark is some(mark) {
       is_safe(mark, print.placement, album.setup, number)
     }
   } by {
-    if slot.filling is :print(print) {
+    if slot.artwork is :print(print) {
       margins_keep_mark_safe(print.placement, slot.cell, album.setup, number)
     }
   }
@@ -217,10 +218,10 @@ spec fn differ_only_in_pixels(was: Sheet, now: Sheet) -> Bool {
     and now.slots.size == was.slots.size
     and every index, slot in was.slots {
       other = now.slots[index]
-      other == Slot { ..slot, filling: other.filling } and match (slot.filling, other.filling) {
+      other == Slot { ..slot, artwork: other.artwork } and match (slot.artwork, other.artwork) {
         (:print(a), :print(b)) => b == Print { ..a, placement: b.placement }
           and differ_only_in_start(a.placement, b.placement)
-        else => other.filling == slot.filling
+        else => other.artwork == slot.artwork
       }
     }
 }
@@ -238,21 +239,21 @@ fn filled_sheet(album: Album, page: Page, number: Int) -> Sheet {
       id: item.id,
       label: label(number, 0),
       cell: inside,
-      filling: :print(print),
+      artwork: :print(print),
     })
 
     return sheet
   }
 
-  filling = Filling.print(flagged(album, placement))
-  sheet.slots.push(Slot { id: item.id, label: label(number, 0), cell, filling })
-  sheet.full_page = FullPage { bleed: setup.bleed(), safe_area }
+  artwork = Artwork.print(flagged(album, placement))
+  sheet.slots.push(Slot { id: item.id, label: label(number, 0), cell, artwork })
+  sheet.filled_page = FilledPage { bleed: setup.bleed(), safe_area }
   sheet
 }
 
 fn label(number: Int, index: Int) -> Text { "{number}{Char('A' + u8(index))}" }
 
-fn fill(album: Album, item: Item, cell: Rect) -> Filling {
+fn artwork(album: Album, item: Item, cell: Rect) -> Artwork {
   match item.content {
     :caption(caption) => :lettering(Wording(caption).letter(cell))
     :picture(id) => {
@@ -277,16 +278,16 @@ pub table Flag | label: Str {
 spec fn is_under_3_mm(frame: Rect) -> Bool { frame.width < 3_000_000 or frame.height < 3_000_000 }
 
 pub fn Slot.flags(self) -> List<Flag> {
-  claim result.has(:coarse) == (@filling is :print(print) and print.is_coarse)
-  claim result.has(:repeated) == (@filling is :print(print) and print.is_repeated)
-  claim result.has(:cannot_fill) == (@filling is :print(print) and print.hindrance is not none)
-  claim result.has(:cramped) == match @filling {
+  claim result.has(:coarse) == (@artwork is :print(print) and print.is_coarse)
+  claim result.has(:repeated) == (@artwork is :print(print) and print.is_repeated)
+  claim result.has(:cannot_fill) == (@artwork is :print(print) and print.hindrance is not none)
+  claim result.has(:cramped) == match @artwork {
     :print(print) => is_under_3_mm(print.placement.frame)
     :lettering(lettering) => not lettering.fits
   }
 
   var flags = List<Flag>()
-  match @filling {
+  match @artwork {
     :print(print) => {
       if print.is_coarse { flags.push(:coarse) }
       if print.is_repeated { flags.push(:repeated) }
@@ -301,14 +302,14 @@ pub fn Slot.flags(self) -> List<Flag> {
 }
 
 pub fn Slot.name(self) -> Text {
-  match @filling {
+  match @artwork {
     :print(print) => print.placement.picture.name
     :lettering(lettering) => "“{lettering.text}”"
   }
 }
 
 // How far a picture runs past each edge.
-pub fn Sheet.bleed(self) -> Length { @full_page?.bleed else 0 }
+pub fn Sheet.bleed(self) -> Length { @filled_page?.bleed else 0 }
 
 // The number of the page across the spine, which the book may not have.
 pub fn Sheet.facing_number(self) -> Int? {
@@ -322,23 +323,23 @@ pub fn Sheet.flag_count(self) -> Int { @slots.sum(slot => slot.flags().size) }
 
 // The part of the paper that the slot's picture or caption takes up.
 pub fn Slot.extent(self) -> Rect {
-  if @filling is :print(print) { print.placement.frame } else { @cell }
+  if @artwork is :print(print) { print.placement.frame } else { @cell }
 }
 
 // The share that the most cropped picture loses.
 pub fn Sheet.worst_loss(self) -> F64 {
   // No picture loses more than this says, and unless it says nothing, one loses just that.
   claim every slot in @slots {
-    if slot.filling is :print(print) { not (print.placement.loss() > result) }
+    if slot.artwork is :print(print) { not (print.placement.loss() > result) }
   }
 
   claim result == 0.0 or any slot in @slots {
-    slot.filling is :print(print) and print.placement.loss() == result
+    slot.artwork is :print(print) and print.placement.loss() == result
   }
 
   var worst = 0.0
   for slot in @slots {
-    if slot.filling is :print(print) and print.placement.loss() > worst {
+    if slot.artwork is :print(print) and print.placement.loss() > worst {
       worst = print.placement.loss()
     }
   }

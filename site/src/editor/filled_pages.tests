@@ -9,26 +9,26 @@ import ../rules/rect { Rect }
 
 with test_tabs
 
-const filling = "940 0 4120 4120 at -3 -3 206 206"
+const filled_print = "940 0 4120 4120 at -3 -3 206 206"
 
 test "a picture is set to fill its page, and set back" {
   tab = open_saved(book_of([lake()]))
   planned = prints(tab)
   tab.click("1A: Lake")
   tab.click("Fill the page")
-  expect prints(tab) == [filling] and tab.count(css(".offer[aria-pressed=true]")) == 0
+  expect prints(tab) == [filled_print] and tab.count(css(".offer[aria-pressed=true]")) == 0
   expect tab.texts(css(".inspector dd")) == ["206.0 × 206.0 mm", "508 dpi", "4120 × 4120", "31%"]
   expect tab.is_visible("These figures count 3 mm of bleed on each side.")
   tab.reload()
   tab.click("1A: Lake")
-  expect prints(tab) == [filling] and tab.is_checked("Fill the page")
+  expect prints(tab) == [filled_print] and tab.is_checked("Fill the page")
   tab.click(each("Fill the page", css(".offer:nth-child(1)")))
   expect prints(tab) == planned and not tab.is_checked("Fill the page")
   tab.click("Undo")
-  expect prints(tab) == [filling] and tab.is_checked("Fill the page")
+  expect prints(tab) == [filled_print] and tab.is_checked("Fill the page")
 }
 
-test "a full page is shown as trimmed, with its safe area whenever marked areas are shown" {
+test "a filled page is shown as trimmed, with its safe area whenever marked areas are shown" {
   tab = open_saved(book_filled_by(lake()))
   safe = ["x", "y", "width", "height"].filter_map(name => tab.attribute(css(".safe-area"), name))
   expect safe == ["15", "5", "180", "190"]
@@ -38,7 +38,7 @@ test "a full page is shown as trimmed, with its safe area whenever marked areas 
   expect tab.count(css(".safe-area")) == 0
 }
 
-test "the bleed is 3 mm at first, and a full page follows it" {
+test "the bleed is 3 mm at first, and a filled page follows it" {
   tab = open_saved(book_filled_by(lake()))
   tab.click(css("#setup"))
   expect tab.value("Bleed") == "3"
@@ -59,7 +59,7 @@ test "a caption ends the choice, and only Undo brings it back" {
   tab.click("Take off page")
   expect prints(tab) == planned
   for _ in 0..2 { tab.click("Undo") }
-  expect prints(tab) == [filling]
+  expect prints(tab) == [filled_print]
 }
 
 test "Can't fill is flagged wherever flags are, with the reason, until the page changes sides" {

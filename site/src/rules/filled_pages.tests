@@ -9,7 +9,7 @@ import ./setup { Setup }
 import ./sheet { Print, sheets }
 
 fn print_of(album: Album) -> Print {
-  :print(print) = sheet_of(album).slots[0].filling else panic("the page has a picture")
+  :print(print) = sheet_of(album).slots[0].artwork else panic("the page has a picture")
   print
 }
 
@@ -29,7 +29,7 @@ fn marked_lake(x: Int, y: Int, width: Pixels, height: Pixels) -> Album {
   book_filled_by(lake(mark: Rect { x, y, width, height }))
 }
 
-test "a full page is cropped afresh on each side, and unbound" {
+test "a filled page is cropped afresh on each side, and unbound" {
   first = marked_lake(1200, 1000, 3560, 2000)
   second = changed(first, :move_page(0, 1))
   expect facts(first) == "840 at -3.00,-3.00 508"
@@ -40,7 +40,7 @@ test "a full page is cropped afresh on each side, and unbound" {
 
 test "a mark that would be in the spine keeps its picture inside the margins, on that side only" {
   first = marked_lake(160, 1000, 1000, 2000)
-  expect facts(first) == "0 at 24.00,14.01 608 cannot_fill" and sheet_of(first).full_page is none
+  expect facts(first) == "0 at 24.00,14.01 608 cannot_fill" and sheet_of(first).filled_page is none
   second = changed(first, :move_page(0, 1))
   expect facts(second) == "0 at -3.00,-3.00 508"
   expect print_of(second).placement.crop == Rect { x: 0, y: 0, width: 4120, height: 4120 }
@@ -59,7 +59,7 @@ test "a picture that can't fill has all the space inside the margins, whatever i
   expect sheet_of(album).slots[0].cell == book.printable()
 }
 
-test "resolution counts the bleed, and a full page can be a repeat" {
+test "resolution counts the bleed, and a filled page can be a repeat" {
   album = book_filled_by(Picture { id: 0, name: "Small", width: 2400, height: 2400 })
   expect facts(album) == "0 at -3.00,-3.00 295 coarse"
   flush = set_up(album, Setup { ..book, bleed_mm: 0 })
@@ -111,12 +111,14 @@ test "any picture, marked anywhere, can be set to fill any page" (
   setup: Setup,
   is_second: Bool,
 ) {
-  var album = Album { ..filled, setup }
+  var album = Album { ..filled_book, setup }
   album.pictures[0] = lake()
     .resized(size.0, size.1)
     .with_mark(area.0 % size.0, area.1 % size.1, area.2 % size.0, area.3 % size.1)
   if is_second { album.pages.reverse() }
-  expect (sheet_of(album).full_page is none) == (print_of(album).hindrance is not none)
+  expect (sheet_of(album).filled_page is none) == (print_of(album).hindrance is not none)
 }
 
-const filled: Album = book_filled_by(lake()) catch _ { panic("Lake can be set to fill its page") }
+const filled_book: Album = book_filled_by(lake()) catch _ {
+  panic("Lake can be set to fill its page")
+}
