@@ -3,7 +3,7 @@
 import icons { Icon }
 import ../rules/rect { Rect, in_mm }
 import ../rules/setup { PageLength, PageSize }
-import ../rules/sheet { Flag, Sheet }
+import ../rules/sheet { Artwork, Flag, Sheet }
 
 // A box over one part of the paper, less any of it that's trimmed off.
 pub view Over(area: Rect, size: PageSize, children: view(), ...div) {
@@ -26,17 +26,17 @@ fn percent_of(length: Int, side: PageLength) -> F64 { 100.0 * in_mm(length) / F6
 pub view FlagBadges(sheet: Sheet) {
   for slot in sheet.slots {
     <Over class="flags" area={slot.extent()} size={sheet.size}>
-      if slot.artwork is :print(print) {
-        if print.is_coarse {
-          <span class="flag"><Icon name={icons.triangle_alert}/>"{print.placement.dpi()} dpi"</span>
-        }
-        if print.is_repeated {
-          <span class="flag repeated"><Icon name={icons.images}/>{Flag.repeated.label}</span>
-        }
-      }
-      for flag in [Flag.cramped, Flag.cannot_fill] {
-        if slot.flags().has(flag) { <span class="flag">{flag.label}</span> }
-      }
+      for flag in slot.flags key flag.name() { <Badge flag={flag} artwork={slot.artwork}/> }
     </Over>
+  }
+}
+
+view Badge(flag: Flag, artwork: Artwork) {
+  match (flag, artwork) {
+    (:coarse, :print(placed)) => <span class="flag">
+      <Icon name={icons.triangle_alert}/>"{placed.dpi()} dpi"
+    </span>
+    (:repeated, _) => <span class="flag repeated"><Icon name={icons.images}/>{flag.label()}</span>
+    else => <span class="flag">{flag.label()}</span>
   }
 }

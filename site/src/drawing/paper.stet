@@ -13,7 +13,7 @@ pub view SheetDrawing(sheet: Sheet, shows_marks: Bool = false) {
   >
     for slot in sheet.slots {
       match slot.artwork {
-        :print(print) => <Cropped placement={print.placement} shows_mark={shows_marks}/>
+        :print(placed) => <Cropped placement={placed} shows_mark={shows_marks}/>
         :lettering(lettering) => <Lines lettering={lettering} cell={slot.cell}/>
       }
     }

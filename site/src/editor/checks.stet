@@ -14,9 +14,9 @@ pub view Checks() {
     }
     for sheet in session.sheets {
       for slot in sheet.slots {
-        for flag in slot.flags() {
+        for flag in slot.flags key flag.name() {
           <button
-            class="plain check check-{flag.name}"
+            class="plain check check-{flag.name()}"
             on.click={
               session.open_page(sheet.id)
               session.select(slot.id)

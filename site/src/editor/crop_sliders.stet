@@ -34,17 +34,17 @@ fn release() {
 // `sheet` is the open page as it's drawn, which follows a slider that's held.
 pub view CropSliders(item_id: Int, sheet: Sheet) {
   item = with_draft(session.page.layout).items.first_where(it => it.id == item_id) else return
-  some(:print(print)) = sheet.slots.first_where(slot => slot.id == item_id)?.artwork else return
+  some(:print(placed)) = sheet.slots.first_where(slot => slot.id == item_id)?.artwork else return
 
   <div class="sliders" role="group" aria-label="Crop">
     for direction in Direction.all {
-      <Slider item={item} placed={print.placement} direction={direction}/>
+      <Slider item={item} placed={placed} direction={direction}/>
     }
     <button class="small" on.click={session.apply(:move_crop(item_id, CropPosition {}))}>
       "Reset crop"
     </button>
     <p role="status">
-      if print.placement.stops_short_of(item.position) {
+      if placed.stops_short_of(item.position) {
         "It stops here, to keep the marked area{if sheet.filled_page is none { "" } else { " safe" }}."
       }
     </p>

@@ -23,11 +23,11 @@ pub view Inspector(slot: Slot) {
         <Icon name={icons.x}/>
       </button>
     </header>
-    for flag in slot.flags() {
+    for flag in slot.flags key flag.name() {
       <p class="danger">{explain_flag(flag, slot, session.album)}</p>
     }
-    if slot.artwork is :print(print) {
-      <Facts placed={print.placement}/>
+    if slot.artwork is :print(placed) {
+      <Facts placed={placed}/>
       <FillSwitch item_id={slot.id}/>
       <CropSliders key={slot.id} item_id={slot.id} sheet={seams.shown_sheet}/>
     }

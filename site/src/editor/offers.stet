@@ -40,7 +40,7 @@ view Offer(layout: Layout, number: Int) {
     Page { ..session.page, layout, should_fill: false },
     session.page_index + 1,
   )
-  live coarse = @preview.slots.count(slot => slot.flags().has(:coarse))
+  live coarse = @preview.slots.count(slot => slot.flags.has(:coarse))
 
   <button
     class="plain offer"

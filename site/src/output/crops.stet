@@ -94,8 +94,8 @@ view Cell(row: Entry, field: Str) {
     "page_size" => "{page_size_in_mm(row.page_size)}"
     "bleed" => "{in_mm(row.bleed)} mm"
     "side" => "{row.side?.label else ""}"
-    else => for flag in row.flags {
-      <span class="flag" class.repeated={flag == :repeated}>{flag.label}</span> " "
+    else => for flag in row.flags key flag.name() {
+      <span class="flag" class.repeated={flag == :repeated}>{flag.label()}</span> " "
     }
   }
 }

@@ -4,10 +4,10 @@ import ../session
 
 pub view Summary(title: Str, children: view(), ...header) {
   live setup = session.album.setup
-  live flags = session.sheets.flat_map(sheet => sheet.slots.flat_map(slot => slot.flags()))
+  live flags = session.sheets.flat_map(sheet => sheet.slots.flat_map(slot => slot.flags))
   live coarse = @flags.count(flag => flag == :coarse)
   live cramped = @flags.count(flag => flag == :cramped)
-  live unfilled = @flags.count(flag => flag == :cannot_fill)
+  live unfilled = @flags.count(flag => flag is :cannot_fill(_))
   live repeated = session.album.pictures.count(picture => session.album.uses(picture.id) > 1)
   live unplaced = session.album.unplaced().size
 

@@ -49,6 +49,11 @@ pub fn Album.picture(self, id: Int) -> Picture? {
   @pictures.first_where(picture => picture.id == id)
 }
 
+// The picture that an item on a page names.
+pub fn Album.placed_picture(self, id: Int) -> Picture {
+  @picture(id) else panic("a placed picture is always listed")
+}
+
 pub fn Album.page_index(self, id: Int) -> Int? { @pages.find_where(page => page.id == id) }
 
 // The index of the page that an item is on, and its index on that page.
@@ -93,7 +98,7 @@ pub fn Album.brief(self, unordered: [Item]) -> Brief {
 
   items = unordered.sorted_by(item => (reading_rank(item.content), item.id))
   pieces = items.map(item => match item.content {
-    :picture(id) => Piece.picture(@picture(id) else panic("a placed picture is always listed"))
+    :picture(id) => Piece.picture(@placed_picture(id))
     :caption(caption) => Piece.caption(Wording(caption))
   })
 

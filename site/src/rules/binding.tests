@@ -8,7 +8,7 @@ import ./sheet { Sheet }
 // Each item's id, its place if it's moved to the left, and its crop if it has one.
 fn contents(sheet: Sheet, leftward_mm: Int = 0) -> List<(Int, Rect, Rect?)> {
   sheet.slots.map(slot => {
-    crop = if slot.artwork is :print(print) { some(print.placement.crop) } else { none }
+    crop = if slot.artwork is :print(placed) { some(placed.crop) } else { none }
     (slot.id, Rect { ..slot.extent(), x: slot.extent().x - leftward_mm * millimeter }, crop)
   })
 }

@@ -34,8 +34,8 @@ pub data Entry is fields.Fields {
 
 // Each figure in the row is that of the slot's own print.
 spec fn describes(row: Entry, slot: Slot, sheet: Sheet) -> Bool {
-  :print(print) = slot.artwork else return false
-  (picture, crop, frame) = (print.placement.picture, print.placement.crop, print.placement.frame)
+  :print(placed) = slot.artwork else return false
+  (picture, crop, frame) = (placed.picture, placed.crop, placed.frame)
   row.page == sheet.number
     and row.label == slot.label
     and row.name == picture.name
@@ -43,7 +43,7 @@ spec fn describes(row: Entry, slot: Slot, sheet: Sheet) -> Bool {
     and row.crop == crop
     and row.frame == frame
     and (frame.width == 0 or row.dpi == crop.width * 25_400_000 / frame.width)
-    and row.flags == slot.flags()
+    and row.flags == slot.flags
     and row.page_size == sheet.size
     and row.bleed == (if sheet.filled_page is some(filled) { filled.bleed } else { 0 })
     and row.side == sheet.side
@@ -63,7 +63,7 @@ pub fn entries(sheet: Sheet) -> List<Entry> {
       describes(found[index], earlier, sheet)
     }
 
-    if slot.artwork is :print(print) { found.push(entry(sheet, slot, print.placement)) }
+    if slot.artwork is :print(placed) { found.push(entry(sheet, slot, placed)) }
   }
 
   found
@@ -83,7 +83,7 @@ fn entry(sheet: Sheet, slot: Slot, placement: Placement) -> Entry {
     crop: placement.crop,
     frame: placement.frame,
     dpi: placement.dpi(),
-    flags: slot.flags(),
+    flags: slot.flags,
     page_size: sheet.size,
     bleed: sheet.bleed(),
     side: sheet.side,
@@ -94,7 +94,11 @@ fn entry(sheet: Sheet, slot: Slot, placement: Placement) -> Entry {
 fn flag_text(flags: [Flag]) -> Text {
   var text = ""
   for flag in flags {
-    if text.is_empty() { text.add(flag.label) } else { text.add(" and {flag.label.lower_ascii()}") }
+    if text.is_empty() {
+      text.add(flag.label())
+    } else {
+      text.add(" and {flag.label().lower_ascii()}")
+    }
   }
 
   text

@@ -4,20 +4,23 @@ import ../helpers { book, book_filled_by, lake, note_on, sheet_of }
 import ./album { Album, Settings, read_album }
 import ./changes { Change, Refusal, changed }
 import ./picture { Picture, Pixels }
+import ./placement { Placement }
 import ./rect { Rect, in_mm, millimeter }
 import ./setup { Setup }
-import ./sheet { Print, sheets }
+import ./sheet { Flag, sheets }
 
-fn print_of(album: Album) -> Print {
-  :print(print) = sheet_of(album).slots[0].artwork else panic("the page has a picture")
-  print
+fn flags_of(album: Album) -> List<Flag> { sheet_of(album).slots[0].flags }
+
+fn print_of(album: Album) -> Placement {
+  :print(placed) = sheet_of(album).slots[0].artwork else panic("the page has a picture")
+  placed
 }
 
 // The crop's left, the print's left and top, its resolution, and its flags.
 fn facts(album: Album) -> Text {
-  placed = print_of(album).placement
+  placed = print_of(album)
   at = "{in_mm(placed.frame.x).to_fixed(2)},{in_mm(placed.frame.y).to_fixed(2)}"
-  flags = sheet_of(album).slots[0].flags().map(flag => " {flag.name}")
+  flags = flags_of(album).map(flag => " {flag.name()}")
   "{placed.crop.x} at {at} {placed.dpi()}{flags.join("")}"
 }
 
@@ -43,19 +46,19 @@ test "a mark that would be in the spine keeps its picture inside the margins, on
   expect facts(first) == "0 at 24.00,14.01 608 cannot_fill" and sheet_of(first).filled_page is none
   second = changed(first, :move_page(0, 1))
   expect facts(second) == "0 at -3.00,-3.00 508"
-  expect print_of(second).placement.crop == Rect { x: 0, y: 0, width: 4120, height: 4120 }
+  expect print_of(second).crop == Rect { x: 0, y: 0, width: 4120, height: 4120 }
 }
 
 test "a mark that's a pixel too near the edge can't fill on either side" {
   (x, y) = each((159, 1000), (2500, 159))
   album = changed(marked_lake(x, y, 1000, 2000), :move_page(0, each(0, 1)))
-  expect print_of(album).hindrance == some(:mark_is_unsafe)
+  expect flags_of(album) == [:cannot_fill(:mark_is_unsafe)]
 }
 
 test "a picture that can't fill has all the space inside the margins, whatever its layout" {
   album = marked_lake(0, 1000, 6000, 2000)
   expect album.pages[0].layout.height < 10_000
-  expect print_of(album).hindrance == some(:mark_leaves_blank)
+  expect flags_of(album) == [:cannot_fill(:mark_leaves_blank)]
   expect sheet_of(album).slots[0].cell == book.printable()
 }
 
@@ -65,7 +68,7 @@ test "resolution counts the bleed, and a filled page can be a repeat" {
   flush = set_up(album, Setup { ..book, bleed_mm: 0 })
   expect facts(flush) == "0 at 0.00,0.00 304"
   twice = changed(flush, :add_item(:picture(1), :new_page))
-  expect sheets(twice).flat_map(sheet => sheet.slots).all(slot => slot.flags() == [:repeated])
+  expect sheets(twice).flat_map(sheet => sheet.slots).all(slot => slot.flags == [:repeated])
 }
 
 test "the choice ends when an item joins or leaves, or an arrangement is picked" {
@@ -116,7 +119,8 @@ test "any picture, marked anywhere, can be set to fill any page" (
     .resized(size.0, size.1)
     .with_mark(area.0 % size.0, area.1 % size.1, area.2 % size.0, area.3 % size.1)
   if is_second { album.pages.reverse() }
-  expect (sheet_of(album).filled_page is none) == (print_of(album).hindrance is not none)
+  expect (sheet_of(album).filled_page is none)
+    == flags_of(album).any(flag => flag is :cannot_fill(_))
 }
 
 const filled_book: Album = book_filled_by(lake()) catch _ {

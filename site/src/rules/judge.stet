@@ -4,7 +4,6 @@ import ./picture { Picture }
 import ./placement { place }
 import ./rect { Rect, in_mm, millimeter }
 import ./setup { Setup }
-import ./sheet { least_print_side }
 
 // A favorite should get this many times the room of another picture.
 const favorite_weight = 2.6
@@ -134,8 +133,7 @@ pub fn all_crop_lightly(pieces: [Piece], cells: [Rect]) -> Bool {
   for index, piece in pieces {
     :picture(picture) = piece else continue
     placed = place(picture, cells[index])
-    if placed.loss() > light_loss { return false }
-    if min(placed.frame.width, placed.frame.height) < least_print_side { return false }
+    if placed.loss() > light_loss or placed.is_cramped() { return false }
   }
 
   true

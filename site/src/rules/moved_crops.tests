@@ -82,7 +82,7 @@ test "a filled page's mark stays in the safe area, on either side of a book" {
 test "a picture that can't fill its page is moved inside the margins, and is still flagged" {
   album = book_filled_by(lake(mark: Rect { x: 2500, y: 0, width: 1000, height: 2000 }))
   row = rows(moved(album, across: 100))[0]
-  expect row.crop.right() == 6000 and row.flags == [:cannot_fill]
+  expect row.crop.right() == 6000 and row.flags == [:cannot_fill(:mark_is_unsafe)]
 }
 
 test "a setting stays with its item, whatever else is changed" {

@@ -1,8 +1,8 @@
 // How figures and flags are put into words.
 import ./album { Album }
-import ./placement { Hindrance }
+import ./placement { Hindrance, Placement }
 import ./rect { Rect, in_mm, inch, millimeter }
-import ./setup { PageSize, Setup }
+import ./setup { Dpi, PageSize, Setup }
 import ./sheet { Flag, Slot }
 
 pub fn percent(share: F64) -> Text {
@@ -28,16 +28,19 @@ fn series(numbers: [Int]) -> Text {
 }
 
 pub fn explain_flag(flag: Flag, slot: Slot, album: Album) -> Text {
-  :print(print) = slot.artwork else return "This caption doesn't fit its space."
-  if flag == :cramped { return "This picture has no room. Pick another arrangement." }
-  if flag == :cannot_fill and print.hindrance is some(hindrance) {
-    return "{flag.label} the page: {explain_hindrance(hindrance, album.setup.is_bound)}"
+  :print(placed) = slot.artwork else return "This caption doesn't fit its space."
+  match flag {
+    :coarse => explain_coarse(placed, album.setup.dpi)
+    :repeated => explain_repeat(album.pages_with(placed.picture.id))
+    :cramped => "This picture has no room. Pick another arrangement."
+    :cannot_fill(hindrance) =>
+      "{flag.label()} the page: {explain_hindrance(hindrance, album.setup.is_bound)}"
   }
+}
 
-  placed = print.placement
-  if flag == :repeated { return explain_repeat(album.pages_with(placed.picture.id)) }
-  widest = placed.crop.width * inch / album.setup.dpi / millimeter
-  "Prints at {placed.dpi()} dpi, below your {album.setup.dpi}. It's sharp up to {widest} mm wide."
+fn explain_coarse(placed: Placement, dpi: Dpi) -> Text {
+  widest = placed.crop.width * inch / dpi / millimeter
+  "Prints at {placed.dpi()} dpi, below your {dpi}. It's sharp up to {widest} mm wide."
 }
 
 table explain_hindrance(hindrance: Hindrance, is_bound: Bool) -> Str {

@@ -2,7 +2,10 @@
 import ./crop_position { CropPosition, Direction, Step }
 import ./division { is_shifted }
 import ./picture { Picture, Pixels }
-import ./rect { Length, Rect, inch }
+import ./rect { Length, Rect, inch, millimeter }
+
+// Moving cuts by hand can squeeze a print below this, where it would vanish unnoticed.
+const least_print_side = 3 * millimeter
 
 // Only this file can make one of these, so every placement that's drawn or listed keeps the claims.
 pub type Placement {
@@ -340,6 +343,8 @@ pub fn Placement.is_below(self, dpi: u16) -> Bool {
 
   @pitch * dpi > inch
 }
+
+pub fn Placement.is_cramped(self) -> Bool { min(@frame.width, @frame.height) < least_print_side }
 
 // The share of the original that's cropped away, from 0 to 1.
 pub fn Placement.loss(self) -> F64 { 1.0 - @crop.area() / @picture.bounds().area() }

@@ -8,25 +8,17 @@ import ./placement {
   Hindrance, Placement, can_place_safely, differ_only_in_start, is_moved_to, is_slid_into, place,
   place_safely,
 }
-import ./rect { Length, Rect, inch, millimeter }
+import ./rect { Length, Rect, inch }
 import ./setup { PageSize, Setup, Side, borders, is_inside_margins }
 
-// Moving cuts by hand can squeeze a print below this, where it would vanish unnoticed.
-pub const least_print_side = 3 * millimeter
-
-// A print has a hindrance if it's set to fill its page, and can't.
-pub data Print {
-  placement: Placement,
-  is_coarse: Bool,
-  is_repeated: Bool,
-  hindrance: Hindrance? = none,
-}
-
 // What's printed in a slot.
-pub type Artwork = print(Print) | lettering(Lettering)
+pub type Artwork = print(Placement) | lettering(Lettering)
+
+// A slot's flags come in this order.
+pub type Flag = coarse | repeated | cramped | cannot_fill(Hindrance)
 
 // `id` is the item's. The label, such as "2B", ties a proof to the crop list.
-pub data Slot { key id: Int, label: Text, cell: Rect, artwork: Artwork }
+pub data Slot { key id: Int, label: Text, cell: Rect, artwork: Artwork, flags: List<Flag> }
 
 pub data FilledPage { bleed: Length, safe_area: Rect }
 
@@ -40,18 +32,26 @@ pub data Sheet {
   filled_page: FilledPage? = none,
 }
 
+// What comes of the choice to fill a page.
+type Fill = not_chosen | achieved(Placement) | hindered(Hindrance)
+
 // The slot shows the item's own picture, inside its cell, with just the flags that it should have.
 spec fn is_true_to(slot: Slot, item: Item, album: Album) -> Bool {
   if slot.id != item.id { return false }
-  :picture(id) = item.content else return slot.artwork is :lettering(_)
-  :print(print) = slot.artwork else return false
-  (crop, frame) = (print.placement.crop, print.placement.frame)
+  :picture(id) = item.content else {
+    :lettering(lettering) = slot.artwork else return false
+    return slot.flags == if lettering.fits { [] } else { [Flag.cramped] }
+  }
+
+  :print(placed) = slot.artwork else return false
+  (crop, frame) = (placed.crop, placed.frame)
   uses = album.pages.sum(page => page.layout.items.count(other => other.content == :picture(id)))
-  album.pictures.has(print.placement.picture)
-    and print.placement.picture.id == id
+  album.pictures.has(placed.picture)
+    and placed.picture.id == id
     and slot.cell.contains(frame)
-    and print.is_coarse == (crop.width * inch < album.setup.dpi * frame.width)
-    and print.is_repeated == (uses >= 2)
+    and slot.flags.has(:coarse) == (crop.width * inch < album.setup.dpi * frame.width)
+    and slot.flags.has(:repeated) == (uses >= 2)
+    and slot.flags.has(:cramped) == (frame.width < 3_000_000 or frame.height < 3_000_000)
 }
 
 pub fn sheets(album: Album) -> List<Sheet> {
@@ -88,8 +88,8 @@ spec fn is_tidy(sheet: Sheet, setup: Setup) -> Bool {
 // Nothing that matters can be trimmed off, or lost in the spine.
 spec fn keeps_marks_safe(sheet: Sheet, setup: Setup) -> Bool {
   every slot in sheet.slots {
-    if slot.artwork is :print(print) and print.placement.picture.mark is some(mark) {
-      is_safe(mark, print.placement, setup, sheet.number)
+    if slot.artwork is :print(placed) and placed.picture.mark is some(mark) {
+      is_safe(mark, placed, setup, sheet.number)
     }
   }
 }
@@ -109,46 +109,39 @@ proof fn margins_keep_mark_safe(placed: Placement, cell: Rect, setup: Setup, num
   claim if placed.picture.mark is some(mark) { is_safe(mark, placed, setup, number) }
 }
 
-// A picture fills its page just when it's set to, and can. If it's set to and can't, it has a
-// hindrance, and all the space inside the margins.
+// A picture fills its page just when it's set to, and can. If it's set to and can't, it's flagged,
+// and has all the space inside the margins.
 spec fn fills_as_chosen(sheet: Sheet, page: Page, setup: Setup) -> Bool {
   if not page.should_fill {
-    return sheet.filled_page is none and every slot in sheet.slots {
-      if slot.artwork is :print(print) { print.hindrance is none }
-    }
+    return sheet.filled_page is none and every slot in sheet.slots { not says_cannot_fill(slot) }
   }
 
   [slot] = sheet.slots else return false
-  :print(print) = slot.artwork else return false
-  (picture, safe_area) = (print.placement.picture, setup.safe_area(sheet.number))
+  :print(placed) = slot.artwork else return false
+  (picture, safe_area) = (placed.picture, setup.safe_area(sheet.number))
   if can_place_safely(picture, setup.with_bleed(), safe_area) {
     sheet.filled_page == FilledPage { bleed: setup.bleed_mm * 1_000_000, safe_area }
-      and print.hindrance is none
+      and not says_cannot_fill(slot)
       and slot.cell == setup.with_bleed()
-      and is_slid_into(
-        print.placement,
-        place(picture, slot.cell),
-        page.layout.items[0].position,
-        safe_area,
-      )
+      and is_slid_into(placed, place(picture, slot.cell), page.layout.items[0].position, safe_area)
   } else {
     sheet.filled_page is none
-      and print.hindrance is not none
+      and says_cannot_fill(slot)
       and slot.cell == setup.printable(sheet.number)
   }
+}
+
+spec fn says_cannot_fill(slot: Slot) -> Bool {
+  any flag in slot.flags { flag is :cannot_fill(_) }
 }
 
 // Unless it fills its page, a print is the usual one for its cell, with the crop where its own item
 // has it.
 spec fn crops_as_set(sheet: Sheet, page: Page) -> Bool {
   sheet.filled_page is not none or every index, slot in sheet.slots {
-    if slot.artwork is :print(print) {
+    if slot.artwork is :print(placed) {
       index < page.layout.items.size
-        and is_moved_to(
-          print.placement,
-          place(print.placement.picture, slot.cell),
-          page.layout.items[index].position,
-        )
+        and is_moved_to(placed, place(placed.picture, slot.cell), page.layout.items[index].position)
     }
   }
 }
@@ -157,8 +150,8 @@ spec fn crops_as_set(sheet: Sheet, page: Page) -> Bool {
 spec fn covers_its_cell(sheet: Sheet) -> Bool {
   if sheet.filled_page is none { return true }
   [slot] = sheet.slots else return false
-  :print(print) = slot.artwork else return false
-  (cell, crop, frame) = (slot.cell, print.placement.crop, print.placement.frame)
+  :print(placed) = slot.artwork else return false
+  (cell, crop, frame) = (slot.cell, placed.crop, placed.frame)
   cell.height - frame.height <= cell.height / crop.width + crop.height
     and cell.width - frame.width <= cell.width / crop.height + crop.width
 }
@@ -184,24 +177,37 @@ pub fn sheet(album: Album, page: Page, number: Int) -> Sheet {
   claim covers_its_cell(result)
   claim is_labeled(result, number) and is_on_its_side(result, album.setup)
 
-  if page.should_fill { return filled_sheet(album, page, number) }
-  cells = page.layout.cells(album.setup, number)
+  setup = album.setup
+  fill = try_to_fill(album, page, number)
+  (cells, filled_page): (List<Rect>, FilledPage?) = match fill {
+    :not_chosen => (page.layout.cells(setup, number), none)
+    :hindered(_) => ([setup.printable(number)], none)
+    :achieved(_) => (
+      [setup.with_bleed()],
+      FilledPage { bleed: setup.bleed(), safe_area: setup.safe_area(number) },
+    )
+  }
+
   slots = List.filled_by(cells.size, index => {
     (item, cell) = (page.layout.items[index], cells[index])
-    Slot { id: item.id, label: label(number, index), cell, artwork: artwork(album, item, cell) }
+    artwork = artwork_for(item, cell, fill, album)
+    flags = flags_for(artwork, fill, album)
+    Slot { id: item.id, label: label(number, index), cell, artwork, flags }
   })
 
   prove every slot in slots {
-    if slot.artwork is :print(print) and print.placement.picture.mark is some(mark) {
-      is_safe(mark, print.placement, album.setup, number)
+    if fill is not :achieved(_)
+        and slot.artwork is :print(placed)
+        and placed.picture.mark is some(mark) {
+      is_safe(mark, placed, setup, number)
     }
   } by {
-    if slot.artwork is :print(print) {
-      margins_keep_mark_safe(print.placement, slot.cell, album.setup, number)
+    if fill is not :achieved(_) and slot.artwork is :print(placed) {
+      margins_keep_mark_safe(placed, slot.cell, setup, number)
     }
   }
 
-  Sheet { id: page.id, number, size: album.setup.size(), side: album.setup.side(number), slots }
+  Sheet { id: page.id, number, size: setup.size(), side: setup.side(number), slots, filled_page }
 }
 
 // Wherever a page's crops are moved, all that changes on its sheet is which pixels they show.
@@ -219,81 +225,47 @@ spec fn differ_only_in_pixels(was: Sheet, now: Sheet) -> Bool {
     and every index, slot in was.slots {
       other = now.slots[index]
       other == Slot { ..slot, artwork: other.artwork } and match (slot.artwork, other.artwork) {
-        (:print(a), :print(b)) => b == Print { ..a, placement: b.placement }
-          and differ_only_in_start(a.placement, b.placement)
+        (:print(a), :print(b)) => differ_only_in_start(a, b)
         else => other.artwork == slot.artwork
       }
     }
 }
 
-fn filled_sheet(album: Album, page: Page, number: Int) -> Sheet {
+fn try_to_fill(album: Album, page: Page, number: Int) -> Fill {
+  if not page.should_fill { return :not_chosen }
   (setup, item) = (album.setup, page.layout.items[0])
   :picture(id) = item.content else panic("only a picture is set to fill its page")
-  picture = album.picture(id) else panic("a placed picture is always listed")
-  (cell, safe_area) = (setup.with_bleed(), setup.safe_area(number))
-  var sheet = Sheet { id: page.id, number, size: setup.size(), side: setup.side(number), slots: [] }
-  placement = place_safely(picture, cell, safe_area, position: item.position) catch hindrance {
-    inside = setup.printable(number)
-    print = Print { ..flagged(album, place(picture, inside).moved_to(item.position)), hindrance }
-    sheet.slots.push(Slot {
-      id: item.id,
-      label: label(number, 0),
-      cell: inside,
-      artwork: :print(print),
-    })
-
-    return sheet
+  (picture, safe_area) = (album.placed_picture(id), setup.safe_area(number))
+  placed = place_safely(
+    picture,
+    setup.with_bleed(),
+    safe_area,
+    position: item.position,
+  ) catch hindrance {
+    return :hindered(hindrance)
   }
 
-  artwork = Artwork.print(flagged(album, placement))
-  sheet.slots.push(Slot { id: item.id, label: label(number, 0), cell, artwork })
-  sheet.filled_page = FilledPage { bleed: setup.bleed(), safe_area }
-  sheet
+  :achieved(placed)
 }
 
 fn label(number: Int, index: Int) -> Text { "{number}{Char('A' + u8(index))}" }
 
-fn artwork(album: Album, item: Item, cell: Rect) -> Artwork {
+fn artwork_for(item: Item, cell: Rect, fill: Fill, album: Album) -> Artwork {
+  if fill is :achieved(placed) { return :print(placed) }
   match item.content {
     :caption(caption) => :lettering(Wording(caption).letter(cell))
-    :picture(id) => {
-      picture = album.picture(id) else panic("a placed picture is always listed")
-      :print(flagged(album, place(picture, cell).moved_to(item.position)))
-    }
+    :picture(id) => :print(place(album.placed_picture(id), cell).moved_to(item.position))
   }
 }
 
-fn flagged(album: Album, placement: Placement) -> Print {
-  is_coarse = placement.is_below(album.setup.dpi)
-  Print { placement, is_coarse, is_repeated: album.uses(placement.picture.id) > 1 }
-}
-
-pub table Flag | label: Str {
-  coarse       | "Coarse"
-  repeated     | "Repeat"
-  cramped      | "Doesn't fit"
-  cannot_fill  | "Can't fill"
-}
-
-spec fn is_under_3_mm(frame: Rect) -> Bool { frame.width < 3_000_000 or frame.height < 3_000_000 }
-
-pub fn Slot.flags(self) -> List<Flag> {
-  claim result.has(:coarse) == (@artwork is :print(print) and print.is_coarse)
-  claim result.has(:repeated) == (@artwork is :print(print) and print.is_repeated)
-  claim result.has(:cannot_fill) == (@artwork is :print(print) and print.hindrance is not none)
-  claim result.has(:cramped) == match @artwork {
-    :print(print) => is_under_3_mm(print.placement.frame)
-    :lettering(lettering) => not lettering.fits
-  }
-
+fn flags_for(artwork: Artwork, fill: Fill, album: Album) -> List<Flag> {
   var flags = List<Flag>()
-  match @artwork {
-    :print(print) => {
-      if print.is_coarse { flags.push(:coarse) }
-      if print.is_repeated { flags.push(:repeated) }
-      frame = print.placement.frame
-      if min(frame.width, frame.height) < least_print_side { flags.push(:cramped) }
-      if print.hindrance is not none { flags.push(:cannot_fill) }
+  match artwork {
+    :print(placed) => {
+      if placed.is_below(album.setup.dpi) { flags.push(:coarse) }
+      if album.uses(placed.picture.id) > 1 { flags.push(:repeated) }
+      if placed.is_cramped() { flags.push(:cramped) }
+      if fill is :hindered(hindrance) { flags.push(:cannot_fill(hindrance)) }
     }
     :lettering(lettering) => if not lettering.fits { flags.push(:cramped) }
   }
@@ -301,9 +273,24 @@ pub fn Slot.flags(self) -> List<Flag> {
   flags
 }
 
+pub table Flag.label(self) -> Str {
+  :coarse         => "Coarse"
+  :repeated       => "Repeat"
+  :cramped        => "Doesn't fit"
+  :cannot_fill(_) => "Can't fill"
+}
+
+// This tells one slot's flags apart, in a list on screen and in a style sheet.
+pub table Flag.name(self) -> Literal {
+  :coarse         => "coarse"
+  :repeated       => "repeated"
+  :cramped        => "cramped"
+  :cannot_fill(_) => "cannot_fill"
+}
+
 pub fn Slot.name(self) -> Text {
   match @artwork {
-    :print(print) => print.placement.picture.name
+    :print(placed) => placed.picture.name
     :lettering(lettering) => "“{lettering.text}”"
   }
 }
@@ -319,29 +306,26 @@ pub fn Sheet.facing_number(self) -> Int? {
   }
 }
 
-pub fn Sheet.flag_count(self) -> Int { @slots.sum(slot => slot.flags().size) }
+pub fn Sheet.flag_count(self) -> Int { @slots.sum(slot => slot.flags.size) }
 
 // The part of the paper that the slot's picture or caption takes up.
 pub fn Slot.extent(self) -> Rect {
-  if @artwork is :print(print) { print.placement.frame } else { @cell }
+  if @artwork is :print(placed) { placed.frame } else { @cell }
 }
 
 // The share that the most cropped picture loses.
 pub fn Sheet.worst_loss(self) -> F64 {
   // No picture loses more than this says, and unless it says nothing, one loses just that.
   claim every slot in @slots {
-    if slot.artwork is :print(print) { not (print.placement.loss() > result) }
+    if slot.artwork is :print(placed) { not (placed.loss() > result) }
   }
 
-  claim result == 0.0 or any slot in @slots {
-    slot.artwork is :print(print) and print.placement.loss() == result
-  }
+  claim result == 0.0
+    or any slot in @slots { slot.artwork is :print(placed) and placed.loss() == result }
 
   var worst = 0.0
   for slot in @slots {
-    if slot.artwork is :print(print) and print.placement.loss() > worst {
-      worst = print.placement.loss()
-    }
+    if slot.artwork is :print(placed) and placed.loss() > worst { worst = placed.loss() }
   }
 
   worst

@@ -26,7 +26,7 @@ fn album_with(pages: List<List<Content>>, dpi: Dpi = 300) -> Album {
 
 fn flags_of(album: Album) -> List<Text> {
   slots = sheets(album).flat_map(it => it.slots)
-  slots.flat_map(slot => slot.flags().map(flag => "{slot.label} {flag.name}"))
+  slots.flat_map(slot => slot.flags.map(flag => "{slot.label} {flag.name()}"))
 }
 
 test "resolution goes by the crop, and not by the whole picture" {
