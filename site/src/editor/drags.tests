@@ -2,9 +2,9 @@
 import json
 import test_tabs { BrowserTab, css, role }
 import ../helpers { open_saved, prints }
-import ../rules/album { Album, Page }
+import ../rules/album { Album }
 import ../rules/division { Cut }
-import ../rules/layout { Item, Layout }
+import ../rules/layout { Item }
 import ../rules/picture { Picture }
 import ../rules/setup { Dpi, Setup }
 

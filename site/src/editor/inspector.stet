@@ -9,7 +9,6 @@ import ../rules/rect { in_mm }
 import ../rules/sheet { Slot }
 import ../session
 import ./crop_sliders { CropSliders }
-import ./seams
 
 pub view Inspector(slot: Slot) {
   <section class="inspector" aria-label="Selected item">
@@ -29,7 +28,7 @@ pub view Inspector(slot: Slot) {
     if slot.artwork is :print(placed) {
       <Facts placed={placed}/>
       <FillSwitch item_id={slot.id}/>
-      <CropSliders key={slot.id} item_id={slot.id} sheet={seams.shown_sheet}/>
+      <CropSliders key={slot.id} item_id={slot.id}/>
     }
     <div class="actions">
       <button class="small" on.click={dialogs.open_item(slot.id)}>

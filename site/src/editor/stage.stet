@@ -6,13 +6,14 @@ import ../drawing/paper { SheetDrawing }
 import ../rules/sheet { Sheet }
 import ../session
 import ./carrying
+import ./drags
 import ./hotspots { Hotspots }
 import ./keys { KeysButton }
-import ./seams
+import ./seams { Seams }
 
 pub view Stage() {
   var shows_marks = true
-  live sheet = seams.shown_sheet
+  live sheet = drags.shown_sheet
   live facing = session.sheets.first_where(other => other.number == @sheet.facing_number())
 
   <section class="stage" aria-label="The open page">
@@ -52,7 +53,7 @@ pub view Stage() {
           <SheetDrawing sheet={@sheet} shows_marks={@shows_marks}/>
           <FlagBadges sheet={@sheet}/>
           <Hotspots sheet={@sheet}/>
-          <seams.Seams/>
+          <Seams/>
           if @sheet.slots.is_empty() {
             <p class="invitation">
               <Icon name={icons.images}/>"Drag pictures here, or press + on one."
