@@ -164,3 +164,6 @@ test "a photo file's line reads back, whatever it's called" (
   if unicode.trim(name).is_empty() { return }
   expect read_line(line_for(name, width, height)) == Picture { id: 0, name, width, height }
 }
+
+expect read_line(`"Bay, 2",200,800`).name == "Bay, 2"
+expect read_line("Bay, 2,200,800") fails Mistake.grouped_digits
